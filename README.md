@@ -1,0 +1,3 @@
+# Drive Tuning Registry
+
+An HTTP service on Postgres that stores versioned current-loop gain sets for motor drives.

@@ -1,0 +1,34 @@
+// Drive models. A path names a model by its name and not by a number, so that a slip of the finger
+// is unlikely to publish gains for the wrong one.
+import error
+import json { Json }
+import sql { Row }
+import server/db { Tx }
+import server/http { Created }
+import server/row_ids { Id }
+import server/verbs { Verbs }
+import ./access { Engineer, Models }
+
+pub fn add_routes(edit router: http.Router<Text>) { router.change("POST /models", add_model) }
+
+type ModelName = Text
+  where is_model_name(it),
+    "must be 1 to 100 letters, digits, dots, dashes or underscores, starting with a letter or digit"
+
+fn is_model_name(name: Str) -> Bool {
+  first = name.bytes.first() else return false
+  name.size <= 100
+    and (first.is_letter() or first.is_digit())
+    and name.bytes.all(c => c.is_letter() or c.is_digit() or c is '.' | '-' | '_')
+}
+
+data NewModel is Json { name: ModelName }
+data Model is Json, Row { name: Id<Models> }
+
+fn add_model(engineer: Engineer, edit tx: Tx, new: NewModel) -> Created<Model> {
+  added = tx.execute_one<Model>("""
+    insert into {access.models(engineer)} (name) values ({new.name})
+    on conflict do nothing returning *
+    """)
+  Created(added else fail error.conflict("a model already has that name", code: "name_taken"))
+}
