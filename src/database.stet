@@ -1,6 +1,14 @@
 // The tables, and the rules that the database itself keeps.
 import server/db
 import server/idempotency_sql
+import server/members
+import server/members_sql
+import server/session_sql
+
+// Engineers' accounts. A session can publish gains, so it only lasts a working day.
+pub const accounts: members_sql.Accounts = members_sql.Accounts {
+  options: members.Options { lifetime: 12h },
+}
 
 pub type Migrations {}
 
@@ -18,5 +26,7 @@ pub Migrations is db.Schema {
         create unique index model_name_ignoring_case on model (lower(name))
         """,
     ),
+    members_sql.create_table,
+    session_sql.create_table,
   ]
 }
