@@ -1,0 +1,79 @@
+// Fixed-point formats, and which numbers they hold exactly.
+import big
+import json { Json }
+import ./exact { Exact }
+
+pub type WordBits = Int where 1 <= it <= 64
+pub type FractionBits = Int where 0 <= it <= 64
+
+// A signed two's complement word of `word_bits`, including its sign. The integer in that word is
+// called raw, and stands for raw / 2^`fraction_bits`. So Q15 has 16 and 15.
+pub data Format is Json { word_bits: WordBits, fraction_bits: FractionBits }
+
+// ## What the claims mean
+
+pub spec fn Format.holds(self, raw: Int) -> Bool {
+  -(1 << (@word_bits - 1)) <= raw < 1 << (@word_bits - 1)
+}
+
+// Says that raw / 2^fraction_bits == units / 10^places, without a division that could round.
+pub spec fn Format.stands_for(self, raw: Int, number: Exact) -> Bool {
+  raw * big.power(10, number.places) == number.units.value() * big.power(2, @fraction_bits)
+}
+
+// ## Converting
+
+fn Format.max_raw(self) -> Int { Int.max_value() >> (64 - @word_bits) }
+fn Format.min_raw(self) -> Int { -@max_raw() - 1 }
+
+// Returns the raw integer for `number`, or none if the format can't hold it exactly.
+pub fn Format.encode(self, number: Exact) -> Int? {
+  claim if result is some(raw) { @holds(raw) and @stands_for(raw, number) }
+  claim every raw: Int {
+    if @holds(raw) and @stands_for(raw, number) { result == some(raw) }
+  }
+
+  steps = @in_steps(number)
+  raw = try steps.quotient.to_int()
+  if steps.remainder.is_zero() and @min_raw() <= raw <= @max_raw() { raw } else { none }
+}
+
+// Returns the number that `raw` stands for.
+pub fn Format.decode(self, raw: Int) -> Exact {
+  claim @stands_for(raw, result)
+
+  // Dividing by 2 is multiplying by 5 and dividing by 10.
+  proof tens_are_twos_times_fives(@fraction_bits)
+  fives = big.Integer.from_int(5).pow(@fraction_bits)
+  Exact { units: fives.mul_int(raw), places: @fraction_bits }
+}
+
+proof fn tens_are_twos_times_fives(n: Int) {
+  claim big.power(10, n) == big.power(2, n) * big.power(5, n)
+
+  if n > 0 { tens_are_twos_times_fives(n - 1) }
+}
+
+// Divides `number` by the gap between the format's values, rounding down.
+fn Format.in_steps(self, number: Exact) -> big.Division {
+  claim every raw: Int {
+    @stands_for(raw, number) == (result.quotient.value() == raw and result.remainder.value() == 0)
+  }
+
+  number.units.shl(@fraction_bits).div_rem_floor(exact.power_of_ten(number.places))
+    else panic("a power of ten isn't zero")
+}
+
+// The format's nearest values on each side of a number. Beyond its range, one side has none.
+pub data Nearest is Json { below: Exact?, above: Exact? }
+
+// This is for a number that `encode` refused.
+pub fn Format.nearest(self, number: Exact) -> Nearest {
+  floor = @in_steps(number).quotient
+  if floor.to_int() is some(raw) and @min_raw() <= raw < @max_raw() {
+    return Nearest { below: @decode(raw), above: @decode(raw + 1) }
+  }
+
+  if floor.negative { return Nearest { below: none, above: @decode(@min_raw()) } }
+  Nearest { below: @decode(@max_raw()), above: none }
+}
