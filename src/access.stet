@@ -30,4 +30,9 @@ pub Models is row_ids.Table {
   fn column() -> row_ids.Column { Models.whole().ids_in("name") }
 }
 
+pub type GainSets {}
+GainSets is tables.Shared { name = "gain_set" }
+
 pub fn models(_: Engineer) -> sql.Writable<Models, sql.Everyone> { Models.rows() }
+
+pub fn gain_sets(_: Engineer) -> sql.Writable<GainSets, sql.Everyone> { GainSets.rows() }

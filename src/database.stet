@@ -1,5 +1,6 @@
 // The tables, and the rules that the database itself keeps.
 import server/db
+import server/db_rules
 import server/idempotency_sql
 import server/members
 import server/members_sql
@@ -28,5 +29,28 @@ pub Migrations is db.Schema {
     ),
     members_sql.create_table,
     session_sql.create_table,
+    // The checks repeat the claims on GainSet, for writes that don't come through this program.
+    db.step(
+      "create_gain_set",
+      """
+        create table gain_set (
+          model text not null references model,
+          version bigint not null check (version >= 1),
+          word_bits smallint not null check (word_bits between 1 and 64),
+          fraction_bits smallint not null check (fraction_bits between 0 and 64),
+          kp_raw bigint not null,
+          ki_raw bigint not null,
+          max_error bigint not null check (max_error between 1 and 4294967295),
+          steps bigint not null check (steps between 1 and 4294967295),
+          published_by text not null references st_member,
+          published_at timestamptz not null default now(),
+          primary key (model, version),
+          constraint gains_fit_word check (
+            kp_raw >> (word_bits - 1) in (0, -1) and ki_raw >> (word_bits - 1) in (0, -1)),
+          constraint integrator_fits check (abs(ki_raw::numeric) * max_error * steps <= 2147483647))
+        """,
+    ),
+    db_rules.on_update("gain_set_never_changes", "gain_set", "false"),
+    db_rules.on_delete("gain_set_is_kept", "gain_set", "false"),
   ]
 }

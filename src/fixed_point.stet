@@ -1,6 +1,7 @@
 // Fixed-point formats, and which numbers they hold exactly.
 import big
 import json { Json }
+import sql { Row }
 import ./exact { Exact }
 
 pub type WordBits = Int where 1 <= it <= 64
@@ -8,7 +9,7 @@ pub type FractionBits = Int where 0 <= it <= 64
 
 // A signed two's complement word of `word_bits`, including its sign. The integer in that word is
 // called raw, and stands for raw / 2^`fraction_bits`. So Q15 has 16 and 15.
-pub data Format is Json { word_bits: WordBits, fraction_bits: FractionBits }
+pub data Format is Json, Row { word_bits: WordBits, fraction_bits: FractionBits }
 
 // ## What the claims mean
 

@@ -12,11 +12,13 @@ import server/session_sql
 import ./access
 import ./database
 import ./engineers
+import ./gain_sets
 import ./models
 
 fn add_routes(edit router: http.Router<Text>) {
   engineers.add_routes(edit router)
   models.add_routes(edit router)
+  gain_sets.add_routes(edit router)
   router.health("/healthz", () => true)
 }
 

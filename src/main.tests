@@ -1,6 +1,8 @@
 // These tests run the real server beside an empty database, on a simulated network and clock.
 import json
 import keys { FakeKeys }
+import sql
+import tasks
 import server/db { Schema }
 import server/scenarios { Reply, TestClient, anonymous, as_user, wait }
 import server/test_db
@@ -80,5 +82,134 @@ test "a model's name fits in a path, and is unique whatever its case" {
     expect add_model(admin, "m".repeat(100)).status() == 201
     for name in ["", "..", "a/b", "a b", "é"] { expect add_model(admin, name).status() == 400 }
     expect add_model(admin, "m".repeat(101)).status() == 400
+  })
+}
+
+// ## Publishing
+
+// Returns an engineer, who has added the models mx and vx.
+fn engineer_with_models() -> TestClient {
+  ann = new_engineer("ann")
+  for name in ["mx", "vx"] { expect add_model(ann, name).status() == 201 }
+  ann
+}
+
+// The body of an upload in Q15. The gains are JSON, so they can be numbers or strings.
+fn proposal(kp: Str = "0.25", ki: Str = "0.5", max_error: Int = 2_048, steps: Int = 63) -> Text {
+  format = `{"word_bits":16,"fraction_bits":15}`
+  "\{\"format\":{format},\"kp\":{kp},\"ki\":{ki},\"max_error\":{max_error},\"steps\":{steps}}"
+}
+
+fn publish(client: TestClient, model: Str, body: Str = proposal()) -> Reply {
+  client.post("/models/{model}/gain-sets", body)
+}
+
+test "each model's accepted sets are numbered from 1" {
+  with_server(() => {
+    ann = engineer_with_models()
+    first = publish(ann, "mx", proposal(kp: `"-0.250"`, ki: "3.0517578125e-05"))
+    expect first.status() == 201
+    expect first.text_at("model") == "mx" and first.int_at("version") == 1
+    expect first.json_at("format") == `{"word_bits":16,"fraction_bits":15}`
+    expect first.text_at("kp") == "-0.25" and first.int_at("kp_raw") == -8_192
+    expect first.text_at("ki") == "0.000030517578125" and first.int_at("ki_raw") == 1
+    expect first.int_at("max_error") == 2_048 and first.int_at("steps") == 63
+
+    expect publish(ann, "mx", proposal(steps: 64)).status() == 422
+    expect publish(ann, "mx").int_at("version") == 2
+    expect publish(ann, "vx").int_at("version") == 1
+    expect publish(ann, "MX").status() == 404
+    expect publish(anonymous(), "mx").status() == 401
+  })
+}
+
+test "a rejection gives the worst case and each problem, and saves nothing" {
+  with_server(() => {
+    ann = engineer_with_models()
+    overflow = publish(ann, "mx", proposal(steps: 64))
+    expect overflow.status() == 422 and overflow.text_at("code") == "rejected"
+    expect overflow.text_at("error")
+      == "the accumulator could overflow: the integrator's worst case is 2147483648, and its limit is 2147483647"
+    expect overflow.text_at("worst_case") == "2147483648"
+    expect overflow.int_at("limit") == 2_147_483_647
+    expect overflow.json_at("problems") == `[{"code":"integrator_overflow"}]`
+
+    misfit = publish(ann, "mx", proposal(kp: "1", ki: "0.1", max_error: 3, steps: 1))
+    expect misfit.status() == 422 and misfit.text_at("worst_case") == "9830.4"
+    expect misfit.json_at("problems.0")
+      == `{"code":"kp_not_representable","nearest":{"below":"0.999969482421875"}}`
+    expect misfit.json_at("problems.1")
+      == `{"code":"ki_not_representable","nearest":{"below":"0.0999755859375","above":"0.100006103515625"}}`
+
+    expect publish(ann, "mx", proposal(kp: "0.50000000000000000001")).status() == 422
+    expect test_db.rows("select * from gain_set").is_empty()
+  })
+}
+
+test "a malformed upload is told which field is wrong" {
+  with_server(() => {
+    ann = engineer_with_models()
+    for (field, body) in [
+      ("kp", proposal(kp: `"fast"`)),
+      ("ki", proposal(ki: "1e1000")),
+      ("max_error", proposal(max_error: 0)),
+      ("max_error", proposal(max_error: -2_048)),
+      ("steps", proposal(steps: 0)),
+      ("steps", proposal(steps: 1 << 32)),
+      ("format.word_bits", proposal().replace("16", "65")),
+      ("format.fraction_bits", proposal().replace("15", "-1")),
+    ] {
+      reply = publish(ann, "mx", body)
+      expect reply.status() == 400 and reply.text_at("field") == field
+    }
+  })
+}
+
+test "uploads at the same time get versions of their own" {
+  with_server(() => {
+    engineers = [engineer_with_models(), new_engineer("bob")]
+    versions = tasks.map_index(6, i => publish(engineers[i % 2], "mx").int_at("version"))
+    expect versions.sorted() == [1, 2, 3, 4, 5, 6]
+  })
+}
+
+test "a retry doesn't publish twice, even if a reply is lost" {
+  with_server(() => {
+    ann = engineer_with_models().with_header("idempotency-key", "k")
+    _ = simulate(only: [:lost_reply], () => publish(ann, "mx"))
+    expect publish(ann, "mx").int_at("version") == 1
+    expect test_db.rows("select * from gain_set").size == 1
+  })
+}
+
+// Sends a statement straight to the database, as a faulty route or another program might.
+fn breaks(rule: Str, statement: sql.Statement) -> Bool {
+  with db.Pool = db.new_pool(), db.Db = test_db.of_scene() {
+    _ = db.execute(statement) catch e { return e.operator_message().contains(rule) }
+  }
+
+  false
+}
+
+fn copy_of_first_set(version: Int, kp_raw: Int, steps: Int) -> sql.Statement {
+  """
+    insert into gain_set
+    select model, {version}, word_bits, fraction_bits, {kp_raw}, ki_raw, max_error, {steps}, published_by
+    from gain_set where version = 1
+    """
+}
+
+test "the database keeps published versions as they are, and refuses unsafe ones" {
+  with_server(() => {
+    _ = publish(engineer_with_models(), "mx", proposal(ki: "-0.5"))
+    before = test_db.rows("select * from gain_set")
+    expect breaks("gain_set_never_changes", "update gain_set set kp_raw = 0")
+    expect breaks("gain_set_is_kept", "delete from gain_set")
+    expect breaks("integrator_fits", copy_of_first_set(2, kp_raw: 0, steps: 64))
+    expect breaks("gains_fit_word", copy_of_first_set(2, kp_raw: 32_768, steps: 63))
+    expect breaks("gains_fit_word", copy_of_first_set(2, kp_raw: -32_769, steps: 63))
+    expect test_db.rows("select * from gain_set") == before
+    expect not breaks("gains_fit_word", copy_of_first_set(2, kp_raw: -32_768, steps: 63))
+    expect test_db.rows("select * from gain_set").size == 2
   })
 }

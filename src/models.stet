@@ -32,3 +32,8 @@ fn add_model(engineer: Engineer, edit tx: Tx, new: NewModel) -> Created<Model> {
     """)
   Created(added else fail error.conflict("a model already has that name", code: "name_taken"))
 }
+
+// Fails with 404 if no model has this name.
+pub fn check_exists(engineer: Engineer, edit tx: Tx, name: Str) {
+  _ = error.found(tx.one<Model>("select * from {access.models(engineer)} where name = {name}"))
+}

@@ -1,6 +1,7 @@
 // Decides whether a gain set is safe to publish.
 import big
 import json { Json }
+import sql { Row }
 import u128 { U128 }
 import ./exact { Exact }
 import ./fixed_point { Format }
@@ -15,7 +16,8 @@ pub type Count = Int where 1 <= it <= 4_294_967_295
 // own counts, and `steps` is how many errors are added up before the integrator is clamped.
 pub data Proposal is Json { format: Format, kp: Exact, ki: Exact, max_error: Count, steps: Count }
 
-// A set that a drive may run. Only `judge` can build one.
+// A set that a drive may run. It comes from `judge`, or from a stored row, which is tested against
+// these claims as it's read.
 pub type GainSet {
   pub readonly format: Format,
   pub readonly kp_raw: Int,
@@ -25,6 +27,8 @@ pub type GainSet {
 }
   claim @format.holds(@kp_raw) and @format.holds(@ki_raw)
   claim fits_accumulator(@ki_raw, @max_error, @steps)
+
+pub GainSet is Row
 
 // The error may have either sign, so the product has to fit with both.
 spec fn fits_accumulator(ki_raw: Int, max_error: Int, steps: Int) -> Bool {

@@ -1,0 +1,99 @@
+// The routes for publishing gain sets.
+import json { Json }
+import sql { Row }
+import server/db { Tx }
+import server/http { Response }
+import server/row
+import server/row_ids { Id }
+import server/verbs { Verbs }
+import ./access { Engineer, Models }
+import ./exact { Exact }
+import ./fixed_point { Format }
+import ./models
+import ./rejections { Explanation }
+import ./tuning { GainSet, Proposal }
+
+pub fn add_routes(edit router: http.Router<Text>) {
+  router.change("POST /models/:model/gain-sets", publish)
+}
+
+data Version is Row {
+  model: Id<Models>,
+  version: Int,
+  set: GainSet,
+  published_by: Text,
+  published_at: Moment,
+}
+
+// A version as it's sent. A drive can load the raw integers as they are.
+data Published is Json {
+  model: Id<Models>,
+  version: Int,
+  format: Format,
+  kp: Exact,
+  ki: Exact,
+  kp_raw: Int,
+  ki_raw: Int,
+  max_error: Int,
+  steps: Int,
+  published_by: Text,
+  published_at: Moment,
+}
+
+fn Version.view(self) -> Published {
+  claim result.format == @set.format
+  claim result.kp_raw == @set.kp_raw and result.format.stands_for(result.kp_raw, result.kp)
+  claim result.ki_raw == @set.ki_raw and result.format.stands_for(result.ki_raw, result.ki)
+  claim result.max_error == @set.max_error and result.steps == @set.steps
+
+  Published {
+    model: @model,
+    version: @version,
+    format: @set.format,
+    kp: @set.format.decode(@set.kp_raw),
+    ki: @set.format.decode(@set.ki_raw),
+    kp_raw: @set.kp_raw,
+    ki_raw: @set.ki_raw,
+    max_error: @set.max_error,
+    steps: @set.steps,
+    published_by: @published_by,
+    published_at: @published_at,
+  }
+}
+
+// ## Publishing
+
+type Outcome = published(Published) | rejected(Explanation)
+
+Outcome is http.Reply {
+  fn respond(take self) -> Response {
+    match self {
+      :published(version) => http.json(201, json.encode(version))
+      :rejected(explanation) => http.json(422, json.encode(explanation))
+    }
+  }
+}
+
+fn publish(engineer: Engineer, edit tx: Tx, model: Str, proposal: Proposal) -> Outcome {
+  models.check_exists(engineer, edit tx, model)
+  match tuning.judge(proposal) {
+    :accepted(set) => :published(add_version(engineer, edit tx, model, set).view())
+    :rejected(rejection) => :rejected(rejections.explain(proposal, rejection))
+  }
+}
+
+// If two uploads read the same last version, the database lets one commit, and the other runs
+// again.
+fn add_version(engineer: Engineer, edit tx: Tx, model: Str, set: GainSet) -> Version {
+  sets = access.gain_sets(engineer)
+  last =
+    row.required(tx.one<Int>("select coalesce(max(version), 0) from {sets} where model = {model}"))
+  row.required(tx.execute_one<Version>("""
+    insert into {sets}
+      (model, version, word_bits, fraction_bits, kp_raw, ki_raw, max_error, steps, published_by)
+    values (
+      {model}, {last + 1}, {set.format.word_bits}, {set.format.fraction_bits},
+      {set.kp_raw}, {set.ki_raw}, {set.max_error}, {set.steps}, {engineer.id})
+    returning *
+    """))
+}
