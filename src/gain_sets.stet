@@ -1,8 +1,10 @@
-// The routes for publishing gain sets.
+// The routes for publishing gain sets, and for reading them back.
+import error
 import json { Json }
 import sql { Row }
-import server/db { Tx }
+import server/db { Page, Tx }
 import server/http { Response }
+import server/owned
 import server/row
 import server/row_ids { Id }
 import server/verbs { Verbs }
@@ -15,6 +17,8 @@ import ./tuning { GainSet, Proposal }
 
 pub fn add_routes(edit router: http.Router<Text>) {
   router.change("POST /models/:model/gain-sets", publish)
+  router.query("GET /models/:model/gain-sets", list_versions)
+  router.read("GET /models/:model/gain-sets/:version", show_version)
 }
 
 data Version is Row {
@@ -96,4 +100,24 @@ fn add_version(engineer: Engineer, edit tx: Tx, model: Str, set: GainSet) -> Ver
       {set.kp_raw}, {set.ki_raw}, {set.max_error}, {set.steps}, {engineer.id})
     returning *
     """))
+}
+
+// ## Reading
+
+fn list_versions(
+  engineer: Engineer,
+  edit tx: Tx,
+  model: Str,
+  paging: owned.Wanted<100>,
+) -> Page<Published> {
+  models.check_exists(engineer, edit tx, model)
+  sets = access.gain_sets(engineer).where("model = {model}")
+  page = tx.page<Version>(sets, "version desc", paging.page())
+  Page { items: page.items.map(version => version.view()), next: page.next }
+}
+
+fn show_version(engineer: Engineer, model: Str, version: Int) -> Published {
+  sets = access.gain_sets(engineer)
+  error.found(db.one<Version>("select * from {sets} where model = {model} and version = {version}"))
+    .view()
 }

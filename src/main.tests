@@ -4,7 +4,7 @@ import keys { FakeKeys }
 import sql
 import tasks
 import server/db { Schema }
-import server/scenarios { Reply, TestClient, anonymous, as_user, wait }
+import server/scenarios { Reply, TestClient, anonymous, as_user, kill, start, wait }
 import server/test_db
 
 with scenarios
@@ -82,6 +82,14 @@ test "a model's name fits in a path, and is unique whatever its case" {
     expect add_model(admin, "m".repeat(100)).status() == 201
     for name in ["", "..", "a/b", "a b", "é"] { expect add_model(admin, name).status() == 400 }
     expect add_model(admin, "m".repeat(101)).status() == 400
+  })
+}
+
+test "models are listed by name" {
+  with_server(() => {
+    ann = new_engineer("ann")
+    for name in ["vx", "mx"] { _ = add_model(ann, name) }
+    expect ann.get("/models").json_at("items") == `[{"name":"mx"},{"name":"vx"}]`
   })
 }
 
@@ -211,5 +219,39 @@ test "the database keeps published versions as they are, and refuses unsafe ones
     expect test_db.rows("select * from gain_set") == before
     expect not breaks("gains_fit_word", copy_of_first_set(2, kp_raw: -32_768, steps: 63))
     expect test_db.rows("select * from gain_set").size == 2
+  })
+}
+
+// ## History
+
+test "a version reads back as it was published, after later ones and a restart" {
+  with_server(() => {
+    ann = engineer_with_models()
+    first = publish(ann, "mx")
+    _ = publish(ann, "mx", proposal(kp: "0.75"))
+    kill()
+    start([])
+
+    path = "/models/mx/gain-sets/1"
+    for reply in [ann.put(path, proposal()), ann.patch(path, proposal()), ann.delete(path)] {
+      expect reply.status() == 405
+    }
+
+    expect ann.get(path).body == first.body
+    expect ann.get("/models/mx/gain-sets/3").status() == 404
+    expect ann.get("/models/vx/gain-sets/1").status() == 404
+  })
+}
+
+test "a model's history is listed in pages, newest first" {
+  with_server(() => {
+    ann = engineer_with_models()
+    for model in ["mx", "vx", "mx", "mx"] { _ = publish(ann, model) }
+
+    page = ann.get("/models/mx/gain-sets?limit=2")
+    expect page.int_at("items.0.version") == 3 and page.int_at("items.1.version") == 2
+    rest = ann.get("/models/mx/gain-sets?after={page.text_at("next")}")
+    expect rest.int_at("items.size") == 1 and rest.int_at("items.0.version") == 1
+    expect ann.get("/models/zx/gain-sets").status() == 404
   })
 }

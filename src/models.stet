@@ -3,13 +3,17 @@
 import error
 import json { Json }
 import sql { Row }
-import server/db { Tx }
+import server/db { Page, Tx }
 import server/http { Created }
+import server/owned
 import server/row_ids { Id }
 import server/verbs { Verbs }
 import ./access { Engineer, Models }
 
-pub fn add_routes(edit router: http.Router<Text>) { router.change("POST /models", add_model) }
+pub fn add_routes(edit router: http.Router<Text>) {
+  router.change("POST /models", add_model)
+  router.read("GET /models", list_models)
+}
 
 type ModelName = Text
   where is_model_name(it),
@@ -31,6 +35,10 @@ fn add_model(engineer: Engineer, edit tx: Tx, new: NewModel) -> Created<Model> {
     on conflict do nothing returning *
     """)
   Created(added else fail error.conflict("a model already has that name", code: "name_taken"))
+}
+
+fn list_models(engineer: Engineer, paging: owned.Wanted<100>) -> Page<Model> {
+  db.page<Model>(access.models(engineer), "name", paging.page())
 }
 
 // Fails with 404 if no model has this name.
