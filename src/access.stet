@@ -33,6 +33,15 @@ pub Models is row_ids.Table {
 pub type GainSets {}
 GainSets is tables.Shared { name = "gain_set" }
 
+pub type Drives {}
+Drives is tables.Shared { name = "drive" }
+
+pub Drives is row_ids.Table {
+  Key = Int
+  fn column() -> row_ids.Column { Drives.whole().ids_in("id") }
+}
+
 pub fn models(_: Engineer) -> sql.Writable<Models, sql.Everyone> { Models.rows() }
 
 pub fn gain_sets(_: Engineer) -> sql.Writable<GainSets, sql.Everyone> { GainSets.rows() }
+pub fn drives(_: Engineer) -> sql.Writable<Drives, sql.Everyone> { Drives.rows() }

@@ -52,5 +52,23 @@ pub Migrations is db.Schema {
     ),
     db_rules.on_update("gain_set_never_changes", "gain_set", "false"),
     db_rules.on_delete("gain_set_is_kept", "gain_set", "false"),
+    db.step(
+      "create_drive",
+      """
+        create table drive (
+          id bigserial primary key,
+          model text not null references model,
+          serial text not null,
+          revoked_at timestamptz);
+        create index drive_by_model on drive (model, id);
+        create unique index serial_in_service on drive (model, serial) where revoked_at is null
+        """,
+    ),
+    db_rules.on_update("drive_keeps_its_model", "drive", "new.model = old.model"),
+    db_rules.on_update(
+      "revocation_is_final",
+      "drive",
+      "old.revoked_at is null or new.revoked_at = old.revoked_at",
+    ),
   ]
 }

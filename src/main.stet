@@ -11,6 +11,7 @@ import server/session
 import server/session_sql
 import ./access
 import ./database
+import ./drives
 import ./engineers
 import ./gain_sets
 import ./models
@@ -19,6 +20,7 @@ fn add_routes(edit router: http.Router<Text>) {
   engineers.add_routes(edit router)
   models.add_routes(edit router)
   gain_sets.add_routes(edit router)
+  drives.add_routes(edit router)
   router.health("/healthz", () => true)
 }
 

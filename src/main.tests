@@ -255,3 +255,41 @@ test "a model's history is listed in pages, newest first" {
     expect ann.get("/models/zx/gain-sets").status() == 404
   })
 }
+
+// ## Drives
+
+fn register(engineer: TestClient, model: Str, serial: Str) -> Reply {
+  engineer.post("/models/{model}/drives", json.object().put("serial", serial).finish())
+}
+
+test "a model has one drive in service for each serial number" {
+  with_server(() => {
+    ann = engineer_with_models()
+    id = register(ann, "mx", "SN 1").int_at("id")
+    expect register(ann, "mx", "SN 1").text_at("code") == "serial_taken"
+    expect register(ann, "vx", "SN 1").status() == 201
+    expect register(ann, "zx", "SN 1").status() == 404
+    expect register(ann, "mx", " ").status() == 400
+
+    expect ann.post("/drives/{id}/revoke", "").status() == 200
+    expect register(ann, "mx", "SN 1").int_at("id") != id
+    listed = ann.get("/models/mx/drives")
+    expect listed.int_at("items.size") == 2
+    expect listed.json_at("items.0.revoked_at") != "null"
+    expect listed.json_at("items.1.revoked_at") == "null"
+  })
+}
+
+test "a drive keeps its model, and its revocation is final" {
+  with_server(() => {
+    ann = engineer_with_models()
+    id = register(ann, "mx", "SN 1").int_at("id")
+    expect breaks("drive_keeps_its_model", "update drive set model = 'vx'")
+
+    revoked = ann.post("/drives/{id}/revoke", "")
+    wait(1m)
+    expect ann.post("/drives/{id}/revoke", "").body == revoked.body
+    expect breaks("revocation_is_final", "update drive set revoked_at = null")
+    expect ann.post("/drives/{id + 1}/revoke", "").status() == 404
+  })
+}
