@@ -1,4 +1,5 @@
 // The tables, and the rules that the database itself keeps.
+import server/api_keys_sql
 import server/db
 import server/db_rules
 import server/idempotency_sql
@@ -70,5 +71,6 @@ pub Migrations is db.Schema {
       "drive",
       "old.revoked_at is null or new.revoked_at = old.revoked_at",
     ),
+    api_keys_sql.create_table,
   ]
 }

@@ -3,7 +3,7 @@ import error
 import json { Json }
 import sql { Row }
 import server/db { Page, Tx }
-import server/http { Response }
+import server/http { Response, SignedIn }
 import server/owned
 import server/row
 import server/row_ids { Id }
@@ -19,6 +19,7 @@ pub fn add_routes(edit router: http.Router<Text>) {
   router.change("POST /models/:model/gain-sets", publish)
   router.query("GET /models/:model/gain-sets", list_versions)
   router.read("GET /models/:model/gain-sets/:version", show_version)
+  router.with(access.for_drives, group => group.read("GET /gains", newest_version))
 }
 
 data Version is Row {
@@ -120,4 +121,10 @@ fn show_version(engineer: Engineer, model: Str, version: Int) -> Published {
   sets = access.gain_sets(engineer)
   error.found(db.one<Version>("select * from {sets} where model = {model} and version = {version}"))
     .view()
+}
+
+fn newest_version(drive: SignedIn<Text>) -> Published {
+  newest =
+    db.one<Version>("select * from {access.own_gain_sets(drive)} order by version desc limit 1")
+  (newest else fail error.not_found("this drive's model has no gain set yet")).view()
 }

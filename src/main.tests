@@ -293,3 +293,103 @@ test "a drive keeps its model, and its revocation is final" {
     expect ann.post("/drives/{id + 1}/revoke", "").status() == 404
   })
 }
+
+// ## Keys and fetching
+
+fn ask_for_key(engineer: TestClient, id: Int, name: Str = "ann") -> Reply {
+  engineer.post("/drives/{id}/key", json.object().put("password", password_of(name)).finish())
+}
+
+fn with_key(reply: Reply) -> TestClient {
+  as_user("drive").with_header("authorization", "Bearer {reply.text_at("key")}")
+}
+
+// Returns the new drive's id, and a client that has its key.
+fn new_drive(ann: TestClient, model: Str, serial: Str = "SN 1") -> (Int, TestClient) {
+  id = register(ann, model, serial).int_at("id")
+  (id, with_key(ask_for_key(ann, id)))
+}
+
+test "a drive gets the newest set for its own model, and no other" {
+  with_server(() => {
+    ann = engineer_with_models()
+    (mx, vx) = (new_drive(ann, "mx").1, new_drive(ann, "vx").1)
+    for_vx = publish(ann, "vx", proposal(kp: "0.125"))
+    expect mx.get("/gains").status() == 404
+
+    // This goes past 9, in case versions were ever ordered as text.
+    for steps in 1..=11 {
+      newest = publish(ann, "mx", proposal(steps: steps))
+      expect mx.get("/gains").body == newest.body
+    }
+
+    expect publish(ann, "mx", proposal(steps: 64)).status() == 422
+    expect mx.get("/gains").int_at("version") == 11
+    expect vx.get("/gains?model=mx").body == for_vx.body
+    expect vx.get("/gains").header("cache-control").contains("no-store")
+  })
+}
+
+test "only a drive's key fetches gains" {
+  with_server(() => {
+    ann = engineer_with_models()
+    _ = publish(ann, "mx")
+    expect anonymous().get("/gains").status() == 401
+    expect anonymous().with_header("authorization", "Bearer drive_0000").get("/gains").status()
+      == 401
+    expect ann.get("/gains").status() == 401
+  })
+}
+
+test "a new key needs the engineer's password, and ends the last one" {
+  with_server(() => {
+    ann = engineer_with_models()
+    _ = publish(ann, "mx")
+    (id, first) = new_drive(ann, "mx")
+    expect ask_for_key(ann, id, name: "someone else").status() == 403
+    expect ask_for_key(ann, id + 1).status() == 404
+    expect first.get("/gains").status() == 200
+
+    second = with_key(ask_for_key(ann, id))
+    expect first.get("/gains").status() == 401 and second.get("/gains").status() == 200
+  })
+}
+
+test "a revoked drive gets nothing, and the others carry on" {
+  with_server(() => {
+    ann = engineer_with_models()
+    _ = publish(ann, "mx")
+    ((id, revoked), (_, other)) = (new_drive(ann, "mx"), new_drive(ann, "mx", "SN 2"))
+    expect revoked.get("/gains").status() == 200
+
+    expect ann.post("/drives/{id}/revoke", "").status() == 200
+    expect revoked.get("/gains").status() == 401 and other.get("/gains").status() == 200
+    expect test_db.rows("select id from st_key").size == 1
+    expect ask_for_key(ann, id).text_at("code") == "revoked"
+
+    // Registering its serial number again doesn't bring the old key back.
+    expect new_drive(ann, "mx").1.get("/gains").status() == 200
+    expect revoked.get("/gains").status() == 401
+  })
+}
+
+test "a revoked drive gets nothing even if its key is left behind" {
+  with_server(() => {
+    ann = engineer_with_models()
+    _ = publish(ann, "mx")
+    drive = new_drive(ann, "mx").1
+    expect not breaks("revocation_is_final", "update drive set revoked_at = now()")
+    expect drive.get("/gains").status() == 401
+  })
+}
+
+test "a drive's key outlasts the engineer who made it" {
+  with_server(() => {
+    ann = engineer_with_models()
+    author = publish(ann, "mx").text_at("published_by")
+    drive = new_drive(ann, "mx").1
+    expect log_in("admin").post("/engineers/{author}/disable", "").status() == 204
+    wait(13h)
+    expect drive.get("/gains").status() == 200
+  })
+}
