@@ -3,7 +3,9 @@ import json
 import keys { FakeKeys }
 import sql
 import tasks
+import server/access_test { Customer }
 import server/db { Schema }
+import server/request_search
 import server/scenarios { Reply, TestClient, anonymous, as_user, kill, start, wait }
 import server/test_db
 
@@ -34,6 +36,12 @@ fn new_engineer(name: Str) -> TestClient {
   log_in(name)
 }
 
+fn change_password(engineer: TestClient, name: Str) -> Reply {
+  change =
+    json.object().put("old_password", password_of(name)).put("new_password", "a better secret")
+  engineer.post("/password", change.finish())
+}
+
 test "only an admin adds engineers, and a disabled one is shut out" {
   with_server(() => {
     (admin, ann) = (log_in("admin"), new_engineer("ann"))
@@ -56,8 +64,7 @@ test "a session ends at a logout, at a new password, and after 12 hours" {
     expect first.post("/logout", "").status() == 204
     expect add_model(first, "a").status() == 401
 
-    change = `{"old_password":"the password of ann","new_password":"only ann knows this"}`
-    renewed = as_user("ann").with_login(second.post("/password", change))
+    renewed = as_user("ann").with_login(change_password(second, "ann"))
     expect add_model(third, "a").status() == 401
     expect anonymous().post("/login", credentials("ann")).status() == 401
     expect add_model(renewed, "a").status() == 201
@@ -392,4 +399,98 @@ test "a drive's key outlasts the engineer who made it" {
     wait(13h)
     expect drive.get("/gains").status() == 200
   })
+}
+
+// ## Races and failures
+
+test "a key that's made while its drive is being revoked never works" {
+  with_server(() => {
+    (ann, bob) = (engineer_with_models(), new_engineer("bob"))
+    _ = publish(ann, "mx")
+
+    // Checking the password takes a while, so the revocation is sent at a range of delays.
+    var statuses = Set<Int>()
+    for round in 0..30 {
+      id = register(ann, "mx", "SN {round}").int_at("id")
+      replies = tasks.map_index(2, i => {
+        if i == 0 { return ask_for_key(ann, id) }
+        wait(2ms * round)
+        bob.post("/drives/{id}/revoke", "")
+      })
+
+      expect replies[1].status() == 200
+      statuses.add(replies[0].status())
+      if replies[0].status() == 201 { expect with_key(replies[0]).get("/gains").status() == 401 }
+    }
+
+    expect statuses == Set.of([201, 409])
+    expect test_db.rows("select id from st_key").is_empty()
+  })
+}
+
+test "of two keys that are made at once, only one works" {
+  with_server(() => {
+    (ann, bob) = (engineer_with_models(), new_engineer("bob"))
+    _ = publish(ann, "mx")
+    id = register(ann, "mx", "SN 1").int_at("id")
+    made = tasks.map_index(2, i => if i == 0 {
+      ask_for_key(ann, id)
+    } else {
+      ask_for_key(bob, id, "bob")
+    })
+
+    expect made.map(reply => with_key(reply).get("/gains").status()).sorted() == [200, 401]
+  })
+}
+
+test "whatever fails, a publication or a revocation that was acknowledged holds" {
+  set_time_limit(5m)
+  with_server(() => {
+    ann = engineer_with_models()
+    first = publish(ann, "mx")
+    ((id, revoked), (_, other)) = (new_drive(ann, "mx"), new_drive(ann, "mx", "SN 2"))
+
+    (second, revocation) = simulate(() => {
+      (publish(ann, "mx", proposal(kp: "0.75")), ann.post("/drives/{id}/revoke", ""))
+    })
+
+    if second.end is :status(201) { expect other.get("/gains").body == second.body }
+    if revocation.end is :status(200) { expect revoked.get("/gains").status() == 401 }
+    expect ann.get("/models/mx/gain-sets/1").body == first.body
+  })
+}
+
+// ## Every route
+
+// Here a customer is a model and its drives, and the engineers serve them all.
+fn set_up_model(name: Str) -> Customer {
+  (engineer_name, leaver_name) = ("{name}_engineer", "{name}_leaver")
+  (admin, engineer) = (log_in("admin"), new_engineer(engineer_name))
+  leaver_id = admin.post("/engineers", credentials(leaver_name)).text_at("id")
+  _ = change_password(log_in(leaver_name), leaver_name)
+  _ = admin.post("/engineers/{leaver_id}/disable", "")
+
+  _ = add_model(engineer, name)
+  for kp in ["0.25", "0.5"] { _ = publish(engineer, name, proposal(kp)) }
+  ids = [1, 2].map(n => register(engineer, name, "{name} {n}").int_at("id"))
+  drives = ids.map(id => with_key(ask_for_key(engineer, id, engineer_name)))
+  Customer {
+    people: [drives[0]],
+    staff: [admin, engineer],
+    staff_only: ["/* except /gains /login /healthz"],
+    refused: [(engineer, "/engineers/*")],
+    never_changes: [([drives[0]], "select * from gain_set"), ([drives[0]], "select * from drive")],
+    leavers: [(drives[1], engineer.new_request("POST", "/drives/{ids[1]}/revoke", ""))],
+  }
+}
+
+// This finds each route by itself, including any that's added later.
+test "no route shows a drive another model's data, or lets it do an engineer's work" {
+  set_time_limit(5m)
+  access_test.run(with_server, set_up_model, read_rows: test_db.rows)
+}
+
+test "no sequence of requests breaks a rule or gets a 500" (seed: request_search.Seed) {
+  set_time_limit(5m)
+  request_search.run(with_server, seed, set_up_model)
 }
