@@ -8,3 +8,7 @@ limits src/main.stet
   // One file says which rows a statement can reach. Plain SQL can reach any.
   only src/access may use server/tables
   nobody may use db.unchecked
+
+  // Only the routes that manage a drive may make or remove its key.
+  only src/drives may use api_keys_sql.device_key_rights, api_keys_sql.revoke_device_keys
+  nobody may use other opt-outs

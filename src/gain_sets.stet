@@ -80,6 +80,11 @@ Outcome is http.Reply {
 }
 
 fn publish(engineer: Engineer, edit tx: Tx, model: Str, proposal: Proposal) -> Outcome {
+  // What's saved is the set that this upload was accepted as, under the model that it was sent to.
+  claim before add_version(_, _, saved_model, set) {
+    saved_model == model and set.is_exactly(proposal)
+  }
+
   models.check_exists(engineer, edit tx, model)
   match tuning.judge(proposal) {
     :accepted(set) => :published(add_version(engineer, edit tx, model, set).view())

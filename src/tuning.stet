@@ -94,7 +94,7 @@ fn Proposal.worst_case(self) -> Exact {
 
 // ## What the claims mean
 
-spec fn GainSet.is_exactly(self, proposal: Proposal) -> Bool {
+pub spec fn GainSet.is_exactly(self, proposal: Proposal) -> Bool {
   @format == proposal.format
     and @format.stands_for(@kp_raw, proposal.kp)
     and @format.stands_for(@ki_raw, proposal.ki)
