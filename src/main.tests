@@ -348,6 +348,16 @@ test "only a drive's key fetches gains" {
   })
 }
 
+test "a drive's key can't act as the engineer who made it" {
+  with_server(() => {
+    ann = engineer_with_models()
+    (id, drive) = new_drive(ann, "mx")
+    expect publish(drive, "mx").status() == 401
+    expect ask_for_key(drive, id).status() == 401
+    expect change_password(drive, "ann").status() == 401
+  })
+}
+
 test "a new key needs the engineer's password, and ends the last one" {
   with_server(() => {
     ann = engineer_with_models()
@@ -466,14 +476,15 @@ test "whatever fails, a publication or a revocation that was acknowledged holds"
 fn set_up_model(name: Str) -> Customer {
   (engineer_name, leaver_name) = ("{name}_engineer", "{name}_leaver")
   (admin, engineer) = (log_in("admin"), new_engineer(engineer_name))
-  leaver_id = admin.post("/engineers", credentials(leaver_name)).text_at("id")
-  _ = change_password(log_in(leaver_name), leaver_name)
-  _ = admin.post("/engineers/{leaver_id}/disable", "")
-
   _ = add_model(engineer, name)
   for kp in ["0.25", "0.5"] { _ = publish(engineer, name, proposal(kp)) }
   ids = [1, 2].map(n => register(engineer, name, "{name} {n}").int_at("id"))
   drives = ids.map(id => with_key(ask_for_key(engineer, id, engineer_name)))
+
+  leaver_id = admin.post("/engineers", credentials(leaver_name)).text_at("id")
+  _ = change_password(log_in(leaver_name), leaver_name)
+  _ = admin.post("/engineers/{leaver_id}/disable", "")
+
   Customer {
     people: [drives[0]],
     staff: [admin, engineer],
