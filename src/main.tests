@@ -198,11 +198,12 @@ test "a retry doesn't publish twice, even if a reply is lost" {
 }
 
 // Sends a statement straight to the database, as a faulty route or another program might.
-fn breaks(rule: Str, statement: sql.Statement) -> Bool {
-  with db.Pool = db.new_pool(), db.Db = test_db.of_scene() {
-    _ = db.execute(statement) catch e { return e.operator_message().contains(rule) }
-  }
+fn run_sql(statement: sql.Statement) {
+  with db.Pool = db.new_pool(), db.Db = test_db.of_scene() { _ = db.execute(statement) }
+}
 
+fn breaks(rule: Str, statement: sql.Statement) -> Bool {
+  run_sql(statement) catch e { return e.operator_message().contains(rule) }
   false
 }
 
@@ -224,7 +225,7 @@ test "the database keeps published versions as they are, and refuses unsafe ones
     expect breaks("gains_fit_word", copy_of_first_set(2, kp_raw: 32_768, steps: 63))
     expect breaks("gains_fit_word", copy_of_first_set(2, kp_raw: -32_769, steps: 63))
     expect test_db.rows("select * from gain_set") == before
-    expect not breaks("gains_fit_word", copy_of_first_set(2, kp_raw: -32_768, steps: 63))
+    run_sql(copy_of_first_set(2, kp_raw: -32_768, steps: 63))
     expect test_db.rows("select * from gain_set").size == 2
   })
 }
@@ -337,6 +338,22 @@ test "a drive gets the newest set for its own model, and no other" {
   })
 }
 
+test "an unsafe set isn't sent to a drive, even if it gets into the database" {
+  with_server(() => {
+    ann = engineer_with_models()
+    _ = publish(ann, "mx")
+    drive = new_drive(ann, "mx").1
+    run_sql("alter table gain_set drop constraint integrator_fits, drop constraint gains_fit_word")
+
+    run_sql(copy_of_first_set(2, kp_raw: 0, steps: 64))
+    expect drive.get("/gains").status() == 500
+    run_sql(copy_of_first_set(3, kp_raw: 32_768, steps: 63))
+    expect drive.get("/gains").status() == 500
+    run_sql(copy_of_first_set(4, kp_raw: 32_767, steps: 63))
+    expect drive.get("/gains").int_at("version") == 4
+  })
+}
+
 test "only a drive's key fetches gains" {
   with_server(() => {
     ann = engineer_with_models()
@@ -395,7 +412,7 @@ test "a revoked drive gets nothing even if its key is left behind" {
     ann = engineer_with_models()
     _ = publish(ann, "mx")
     drive = new_drive(ann, "mx").1
-    expect not breaks("revocation_is_final", "update drive set revoked_at = now()")
+    run_sql("update drive set revoked_at = now()")
     expect drive.get("/gains").status() == 401
   })
 }
