@@ -72,5 +72,15 @@ pub Migrations is db.Schema {
       "old.revoked_at is null or new.revoked_at = old.revoked_at",
     ),
     api_keys_sql.create_table,
+    // Versions are unique and are never deleted, so the only one that can be added is the next.
+    db_rules.on_insert(
+      "versions_have_no_gaps",
+      "gain_set",
+      """
+        new.version = 1 or exists (
+          select 1 from gain_set previous
+          where previous.model = new.model and previous.version = new.version - 1)
+        """,
+    ).ignorable(),
   ]
 }

@@ -14,9 +14,12 @@ with scenarios
 // The test database accepts any client, so its password is empty.
 with Keys, KeyChecks = FakeKeys.with_keys([("DATABASE_URL", "".bytes)])
 
+fn admin_settings() -> List<Text> {
+  ["ADMIN_NAME=admin", "ADMIN_PASSWORD={password_of("admin")}"]
+}
+
 fn with_server(scene: fn()) {
-  settings = ["ADMIN_NAME=admin", "ADMIN_PASSWORD={password_of("admin")}"]
-  test_db.run(main, database.Migrations.steps, settings: settings, scene)
+  test_db.run(main, database.Migrations.steps, settings: admin_settings(), scene)
 }
 
 // ## Engineers
@@ -227,6 +230,48 @@ test "the database keeps published versions as they are, and refuses unsafe ones
     expect test_db.rows("select * from gain_set") == before
     run_sql(copy_of_first_set(2, kp_raw: -32_768, steps: 63))
     expect test_db.rows("select * from gain_set").size == 2
+  })
+}
+
+fn copy_of_first_mx_set(model: Str, version: Int) -> sql.Statement {
+  """
+    insert into gain_set
+    select {model}, {version}, word_bits, fraction_bits, kp_raw, ki_raw, max_error, steps, published_by
+    from gain_set where model = 'mx' and version = 1
+    """
+}
+
+test "the database only takes a model's next version" {
+  with_server(() => {
+    ann = engineer_with_models()
+    _ = publish(ann, "mx")
+    for version in [7, 3] {
+      expect breaks("versions_have_no_gaps", copy_of_first_mx_set("mx", version))
+    }
+
+    // Another model's version 1 doesn't count.
+    expect breaks("versions_have_no_gaps", copy_of_first_mx_set("vx", 2))
+    expect breaks("gain_set_pkey", copy_of_first_mx_set("mx", 1))
+    expect breaks("gain_set_version_check", copy_of_first_mx_set("vx", 0))
+    expect test_db.rows("select * from gain_set").size == 1
+
+    run_sql(copy_of_first_mx_set("mx", 2))
+    run_sql(copy_of_first_mx_set("vx", 1))
+    expect publish(ann, "mx").int_at("version") == 3
+  })
+}
+
+test "a database that got a gap before that rule still starts, and counts on from its newest" {
+  // These steps are the first release's.
+  steps = database.Migrations.steps[..12]
+  old_rows: Sql = """
+    insert into model values ('mx');
+    alter table gain_set drop constraint gain_set_published_by_fkey;
+    insert into gain_set select 'mx', unnest(array[1, 7, 3]), 16, 15, 0, 0, 1, 1, 'someone'
+    """
+  test_db.run(main, steps, settings: admin_settings(), inserts: [old_rows], () => {
+    expect publish(log_in("admin"), "mx").int_at("version") == 8
+    expect breaks("versions_have_no_gaps", copy_of_first_mx_set("mx", 10))
   })
 }
 
