@@ -82,5 +82,11 @@ pub Migrations is db.Schema {
           where previous.model = new.model and previous.version = new.version - 1)
         """,
     ).ignorable(),
+    // A key names its drive by id. If an id could be freed, a new row could take it, and so bring a
+    // revoked drive back or give its key another model's gains.
+    db_rules.on_delete("drive_is_kept", "drive", "false").ignorable(),
+    db_rules.on_update("drive_keeps_its_id", "drive", "new.id = old.id").ignorable(),
+    db_rules.on_update("model_keeps_its_name", "model", "new.name = old.name").ignorable(),
+    db_rules.on_delete("model_is_kept", "model", "false").ignorable(),
   ]
 }

@@ -103,6 +103,14 @@ test "models are listed by name" {
   })
 }
 
+test "the database never renames or removes a model, even one that nothing refers to" {
+  with_server(() => {
+    _ = engineer_with_models()
+    expect breaks("model_keeps_its_name", "update model set name = 'zx' where name = 'vx'")
+    expect breaks("model_is_kept", "delete from model where name = 'vx'")
+  })
+}
+
 // ## Publishing
 
 // Returns an engineer, who has added the models mx and vx.
@@ -459,6 +467,53 @@ test "a revoked drive gets nothing even if its key is left behind" {
     drive = new_drive(ann, "mx").1
     run_sql("update drive set revoked_at = now()")
     expect drive.get("/gains").status() == 401
+  })
+}
+
+test "a drive's id can't be freed, and so its key can't pass to another row" {
+  with_server(() => {
+    ann = engineer_with_models()
+    for_mx = publish(ann, "mx")
+    _ = publish(ann, "vx")
+    (id, drive) = new_drive(ann, "mx")
+    _ = ann.post("/drives/{new_drive(ann, "mx", "SN 2").0}/revoke", "")
+    before = test_db.rows("select * from drive order by id")
+
+    expect breaks("drive_is_kept", "delete from drive where revoked_at is null")
+    expect breaks("drive_is_kept", "delete from drive where revoked_at is not null")
+    expect breaks("drive_keeps_its_id", "update drive set id = id + 100")
+
+    // The rules are checked at the commit, and by then these have put the id back in use.
+    expect breaks(
+      "drive_is_kept",
+      """
+        with gone as (delete from drive where id = {id} returning id)
+        insert into drive (id, model, serial) select id, 'vx', 'SN 1' from gone
+        """,
+    )
+    expect breaks(
+      "drive_keeps_its_id",
+      """
+        with moved as (update drive set id = 100 where id = {id} returning serial)
+        insert into drive (id, model, serial) select {id}, 'vx', serial from moved
+        """,
+    )
+
+    expect test_db.rows("select * from drive order by id") == before
+    expect drive.get("/gains").body == for_mx.body
+  })
+}
+
+// A `truncate` is refused without the rule's name, so this looks at what's left.
+test "no table of the registry's can be truncated" {
+  with_server(() => {
+    ann = engineer_with_models()
+    first = publish(ann, "mx")
+    drive = new_drive(ann, "mx").1
+    expect run_sql("truncate gain_set") fails _
+    expect run_sql("truncate drive") fails _
+    expect run_sql("truncate model cascade") fails _
+    expect drive.get("/gains").body == first.body
   })
 }
 
