@@ -22,6 +22,10 @@ pub spec fn Format.stands_for(self, raw: Int, number: Exact) -> Bool {
   raw * big.power(10, number.places) == number.units.value() * big.power(2, @fraction_bits)
 }
 
+pub spec fn Format.represents(self, number: Exact) -> Bool {
+  any raw: Int { @holds(raw) and @stands_for(raw, number) }
+}
+
 // ## Converting
 
 fn Format.max_raw(self) -> Int { Int.max_value() >> (64 - @word_bits) }

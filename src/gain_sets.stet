@@ -85,6 +85,10 @@ fn publish(engineer: Engineer, edit tx: Tx, model: Str, proposal: Proposal) -> O
     saved_model == model and set.is_exactly(proposal)
   }
 
+  claim if succeeds and result is :rejected(explanation) {
+    explanation.is_right_for(proposal) and add_version never called
+  }
+
   models.check_exists(engineer, edit tx, model)
   match tuning.judge(proposal) {
     :accepted(set) => :published(add_version(engineer, edit tx, model, set).view())

@@ -20,8 +20,17 @@ pub Explanation is row_ids.Searchable { skip error, worst_case, problems }
 // `nearest` is for a gain that isn't representable.
 pub data Detail is Json { code: Problem, nearest: Nearest? }
 
+// Says that every field but the sentence in `error` is right for this proposal.
+pub spec fn Explanation.is_right_for(self, proposal: Proposal) -> Bool {
+  not @problems.is_empty()
+    and proposal.has_just(@problems.map(detail => detail.code))
+    and proposal.has_worst_case(@worst_case)
+    and @limit == (1 << 31) - 1
+}
+
 pub fn explain(proposal: Proposal, rejection: Rejection) -> Explanation {
-  claim result.worst_case == rejection.worst_case
+  claim result.worst_case == rejection.worst_case and result.limit == (1 << 31) - 1
+  claim result.problems.map(detail => detail.code) == rejection.problems
 
   reasons = rejection.problems.map(problem => reason(proposal, problem)).join(", and ")
   Explanation {

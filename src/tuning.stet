@@ -53,9 +53,12 @@ pub fn judge(proposal: Proposal) -> Verdict {
     if proposal.is_safe_as(kp_raw, ki_raw) { result is :accepted(_) }
   }
 
+  // A rejection names just what's wrong, and has the exact worst case.
   claim if result is :rejected(rejection) {
     not rejection.problems.is_empty() and proposal.has_worst_case(rejection.worst_case)
   }
+
+  claim if result is :rejected(rejection) { proposal.has_just(rejection.problems) }
 
   Proposal { format, kp, ki, max_error, steps } = proposal
   (encoded_kp, encoded_ki) = (format.encode(kp), format.encode(ki))
@@ -110,8 +113,26 @@ spec fn Proposal.is_safe_as(self, kp_raw: Int, ki_raw: Int) -> Bool {
     and fits_accumulator(ki_raw, @max_error, @steps)
 }
 
+// An integral gain that isn't representable has no raw integer, so it has no overflow either.
+spec fn Proposal.has_problem(self, problem: Problem) -> Bool {
+  match problem {
+    :kp_not_representable => not @format.represents(@kp)
+    :ki_not_representable => not @format.represents(@ki)
+    :integrator_overflow => any ki_raw: Int {
+      @format.holds(ki_raw)
+        and @format.stands_for(ki_raw, @ki)
+        and not fits_accumulator(ki_raw, @max_error, @steps)
+    }
+  }
+}
+
+// Says that `problems` lists each problem that the proposal has once, and no other.
+pub spec fn Proposal.has_just(self, problems: [Problem]) -> Bool {
+  every problem: Problem { problems.count_of(problem) == Int(@has_problem(problem)) }
+}
+
 // Says that `value` is |ki| × 2^fraction_bits × max_error × steps.
-spec fn Proposal.has_worst_case(self, value: Exact) -> Bool {
+pub spec fn Proposal.has_worst_case(self, value: Exact) -> Bool {
   magnitude = max(@ki.units.value(), -@ki.units.value())
   value.places == @ki.places
     and value.units.value() == magnitude * big.power(2, @format.fraction_bits) * @max_error * @steps
