@@ -26,9 +26,53 @@ pub spec fn Format.represents(self, number: Exact) -> Bool {
   any raw: Int { @holds(raw) and @stands_for(raw, number) }
 }
 
+// This is positive if `raw` stands for more than `number`, and negative if it stands for less.
+spec fn Format.excess(self, raw: Int, number: Exact) -> Int {
+  raw * big.power(10, number.places) - number.units.value() * big.power(2, @fraction_bits)
+}
+
+// Says that `nearest` has the format's greatest value below `number` and its least value above it,
+// and only leaves a side out if the format has no value there.
+pub spec fn Format.is_nearest(self, nearest: Nearest, number: Exact) -> Bool {
+  @is_next_below(nearest.below, number) and @is_next_above(nearest.above, number)
+}
+
+spec fn Format.is_next_below(self, below: Exact?, number: Exact) -> Bool {
+  value = below else return every raw: Int {
+    if @holds(raw) { @excess(raw, number) >= 0 }
+  }
+
+  any raw: Int { @stands_for(raw, value) and @is_greatest_below(raw, number) }
+}
+
+spec fn Format.is_next_above(self, above: Exact?, number: Exact) -> Bool {
+  value = above else return every raw: Int {
+    if @holds(raw) { @excess(raw, number) <= 0 }
+  }
+
+  any raw: Int { @stands_for(raw, value) and @is_least_above(raw, number) }
+}
+
+spec fn Format.is_greatest_below(self, raw: Int, number: Exact) -> Bool {
+  @holds(raw)
+    and @excess(raw, number) < 0
+    and (not @holds(raw + 1) or @excess(raw + 1, number) >= 0)
+}
+
+spec fn Format.is_least_above(self, raw: Int, number: Exact) -> Bool {
+  @holds(raw)
+    and @excess(raw, number) > 0
+    and (not @holds(raw - 1) or @excess(raw - 1, number) <= 0)
+}
+
 // ## Converting
 
-fn Format.max_raw(self) -> Int { Int.max_value() >> (64 - @word_bits) }
+fn Format.max_raw(self) -> Int {
+  claim result == (1 << (@word_bits - 1)) - 1
+
+  Int.max_value() >> (64 - @word_bits)
+}
+
 fn Format.min_raw(self) -> Int { -@max_raw() - 1 }
 
 // Returns the raw integer for `number`, or none if the format can't hold it exactly.
@@ -65,6 +109,10 @@ fn Format.in_steps(self, number: Exact) -> big.Division {
     @stands_for(raw, number) == (result.quotient.value() == raw and result.remainder.value() == 0)
   }
 
+  claim every raw: Int {
+    (@excess(raw, number) <= 0) == (raw <= result.quotient.value())
+  }
+
   number.units.shl(@fraction_bits).div_rem_floor(exact.power_of_ten(number.places))
     else panic("a power of ten isn't zero")
 }
@@ -74,11 +122,20 @@ pub data Nearest is Json { below: Exact?, above: Exact? }
 
 // This is for a number that `encode` refused.
 pub fn Format.nearest(self, number: Exact) -> Nearest {
+  claim if not @represents(number) { @is_nearest(result, number) }
+
   floor = @in_steps(number).quotient
   if floor.to_int() is some(raw) and @min_raw() <= raw < @max_raw() {
+    prove if not @represents(number) { @is_greatest_below(raw, number) }
+    prove @is_least_above(raw + 1, number)
     return Nearest { below: @decode(raw), above: @decode(raw + 1) }
   }
 
-  if floor.negative { return Nearest { below: none, above: @decode(@min_raw()) } }
+  if floor.negative {
+    prove @is_least_above(@min_raw(), number)
+    return Nearest { below: none, above: @decode(@min_raw()) }
+  }
+
+  prove if not @represents(number) { @is_greatest_below(@max_raw(), number) }
   Nearest { below: @decode(@max_raw()), above: none }
 }

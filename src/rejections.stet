@@ -26,11 +26,24 @@ pub spec fn Explanation.is_right_for(self, proposal: Proposal) -> Bool {
     and proposal.has_just(@problems.map(detail => detail.code))
     and proposal.has_worst_case(@worst_case)
     and @limit == (1 << 31) - 1
+    and every detail in @problems { detail.has_nearest_for(proposal) }
+}
+
+spec fn Detail.has_nearest_for(self, proposal: Proposal) -> Bool {
+  match (@code, @nearest) {
+    (:kp_not_representable, some(nearest)) => proposal.format.is_nearest(nearest, proposal.kp)
+    (:ki_not_representable, some(nearest)) => proposal.format.is_nearest(nearest, proposal.ki)
+    (:integrator_overflow, none) => true
+    else => false
+  }
 }
 
 pub fn explain(proposal: Proposal, rejection: Rejection) -> Explanation {
   claim result.worst_case == rejection.worst_case and result.limit == (1 << 31) - 1
   claim result.problems.map(detail => detail.code) == rejection.problems
+  claim if proposal.has_just(rejection.problems) {
+    every detail in result.problems { detail.has_nearest_for(proposal) }
+  }
 
   reasons = rejection.problems.map(problem => reason(proposal, problem)).join(", and ")
   Explanation {
@@ -49,6 +62,9 @@ fn reason(proposal: Proposal, problem: Problem) -> Text {
 }
 
 fn detail(proposal: Proposal, problem: Problem) -> Detail {
+  claim result.code == problem
+  claim if proposal.has_problem(problem) { result.has_nearest_for(proposal) }
+
   nearest: Nearest? = match problem {
     :kp_not_representable => proposal.format.nearest(proposal.kp)
     :ki_not_representable => proposal.format.nearest(proposal.ki)

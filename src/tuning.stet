@@ -114,7 +114,7 @@ spec fn Proposal.is_safe_as(self, kp_raw: Int, ki_raw: Int) -> Bool {
 }
 
 // An integral gain that isn't representable has no raw integer, so it has no overflow either.
-spec fn Proposal.has_problem(self, problem: Problem) -> Bool {
+pub spec fn Proposal.has_problem(self, problem: Problem) -> Bool {
   match problem {
     :kp_not_representable => not @format.represents(@kp)
     :ki_not_representable => not @format.represents(@ki)
