@@ -2,6 +2,8 @@
 // since going through a float could turn a gain that doesn't fit its format into one that does.
 import big
 
+part proofs/exact
+
 // The number `units` / 10^`places`. Careful: `==` compares those parts, so 0.5 isn't 0.50.
 pub data Exact { units: big.Integer, places: Size }
 
@@ -9,6 +11,72 @@ pub data Exact { units: big.Integer, places: Size }
 // in 65 digits, with no exponent.
 const max_digits = 200
 const max_exponent = 999
+
+// ## What the claims mean
+
+// The parts of a number as it's written. In -12.50e+3, they're the minus, 12, 50, e and +3. The
+// fraction and the exponent are empty if they're left out.
+pub spec data Numeral {
+  is_negative: Bool,
+  whole: List<u8>,
+  fraction: List<u8>,
+  e: u8,
+  exponent: List<u8>,
+}
+
+spec fn is_digits(text: [u8]) -> Bool {
+  every c in text { '0' <= c <= '9' }
+}
+
+spec fn Numeral.is_well_formed(self) -> Bool {
+  @whole.size > 0
+    and is_digits(@whole)
+    and is_digits(@fraction)
+    and (@e == 'e' or @e == 'E')
+    and (@exponent.size == 0 or parsed_int(@exponent) is not none)
+}
+
+spec fn Numeral.unsigned(self) -> [u8] {
+  if @fraction.size == 0 { @whole } else { @whole + ['.'] + @fraction }
+}
+
+spec fn Numeral.mantissa(self) -> [u8] {
+  if @is_negative { ['-'] + @unsigned() } else { @unsigned() }
+}
+
+pub spec fn Numeral.is_written_as(self, text: [u8]) -> Bool {
+  @is_well_formed()
+    and text == if @exponent.size == 0 { @mantissa() } else { @mantissa() + [@e] + @exponent }
+}
+
+spec fn Numeral.power(self) -> Int { parsed_int(@exponent) else 0 }
+
+pub spec fn Numeral.is_within_limits(self) -> Bool {
+  @whole.size + @fraction.size <= 200 and -999 <= @power() <= 999
+}
+
+// The numeral's value is `numerator` / `denominator`. A `big.power` with a negative exponent is 1,
+// so the exponent only counts in one of the two.
+pub spec fn Numeral.numerator(self) -> Int {
+  magnitude =
+    value_of_digits(@whole, 10) * big.power(10, @fraction.size) + value_of_digits(@fraction, 10)
+  (if @is_negative { -magnitude } else { magnitude }) * big.power(10, @power())
+}
+
+pub spec fn Numeral.denominator(self) -> Int {
+  big.power(10, @fraction.size) * big.power(10, -@power())
+}
+
+pub spec fn Numeral.has_value(self, number: Exact) -> Bool {
+  @numerator() * big.power(10, number.places) == number.units.value() * @denominator()
+}
+
+// Says that `text` is a decimal number whose value is exactly `number`.
+pub spec fn spells(text: [u8], number: Exact) -> Bool {
+  any numeral: Numeral { numeral.is_written_as(text) and numeral.has_value(number) }
+}
+
+// ## Reading and printing
 
 pub fn power_of_ten(exponent: Size) -> big.Integer { big.Integer.from_int(10).pow(exponent) }
 
@@ -18,21 +86,62 @@ pub Exact is FromText {
 
   // Reads a number such as 12, -0.375 or 3.0517578125e-05.
   fn read(text: Str) -> Exact? {
-    lower = text.lower_ascii()
-    (mantissa, exponent_text) = lower.cut('e')
+    claim if result is some(number) { spells(text, number) }
+
+    // Every number that's within the limits is read.
+    claim every numeral: Numeral {
+      if numeral.is_written_as(text) and numeral.is_within_limits() {
+        result is some(number) and numeral.has_value(number)
+      }
+    }
+
+    (mantissa, exponent_text) = cut_at_exponent(text)
+    (whole, after_point) = mantissa.trim_prefix("-").cut('.')
+    (is_negative, fraction) = (mantissa.starts_with("-"), after_point else "")
+    spec found = Numeral {
+      is_negative,
+      whole: whole.bytes,
+      fraction: fraction.bytes,
+      e: e_in(text),
+      exponent: (exponent_text else "").bytes,
+    }
+
+    prove every numeral: Numeral {
+      if numeral.is_written_as(text) {
+        numeral.has_same_parts(found) and after_point != "" and exponent_text != ""
+      }
+    } by {
+      cuts_into_its_parts(numeral, text)
+    }
+
+    if whole.is_empty() or after_point == "" { return none }
     exponent = try (exponent_text else "0").to_int()
     if not (-max_exponent <= exponent <= max_exponent) { return none }
 
-    (whole, after_point) = mantissa.trim_prefix("-").cut('.')
-    if whole.is_empty() or after_point == "" { return none }
-    fraction = after_point else ""
     digits = try big.Nat.parse_decimal(whole + fraction, max_digits)
-    units = big.Integer.from_sign_and_magnitude(mantissa.starts_with("-"), digits)
-
-    places = fraction.size - exponent
-    if places >= 0 { return Exact { units, places } }
-    Exact { units: units.mul(power_of_ten(-places)), places: 0 }
+    units = big.Integer.from_sign_and_magnitude(is_negative, digits)
+    number = times_power_of_ten(units, exponent - fraction.size)
+    prove found.is_written_as(text)
+    prove found.power() == exponent
+    proof has_value_of_shifted_digits(found, number)
+    number
   }
+}
+
+spec fn e_in(text: [u8]) -> u8 {
+  if text.has('E') { 'E' } else { 'e' }
+}
+
+fn cut_at_exponent(text: Str) -> (Str, Str?) {
+  if text.has('E') { text.cut('E') } else { text.cut('e') }
+}
+
+fn times_power_of_ten(take units: big.Integer, exponent: Int) -> Exact {
+  claim result.places == max(-exponent, 0)
+  claim result.units.value() == (old units).value() * big.power(10, exponent)
+
+  if exponent <= 0 { return Exact { units, places: -exponent } }
+  Exact { units: units.mul(power_of_ten(exponent)), places: 0 }
 }
 
 // Prints every digit, with no exponent and no zeros at the end of the fraction.
