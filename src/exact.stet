@@ -147,9 +147,24 @@ fn times_power_of_ten(take units: big.Integer, exponent: Int) -> Exact {
 // Prints every digit, with no exponent and no zeros at the end of the fraction.
 pub Exact is Shown {
   fn text(self) -> Text {
+    claim spells(result, self)
+
     sign = if @units.negative { "-" } else { "" }
     digits = @units.magnitude.decimal().pad_start(@places + 1, '0')
     point = digits.size - @places
-    "{sign}{digits[..point]}.{digits[point..]}0".without_trailing_zeros()
+    (whole, fraction) = (digits[..point], digits[point..].trim_end_chars("0"))
+    printed: Text = if fraction.is_empty() { "{sign}{whole}" } else { "{sign}{whole}.{fraction}" }
+    spec numeral = Numeral {
+      is_negative: @units.negative,
+      whole: whole.bytes,
+      fraction: fraction.bytes,
+      e: 'e',
+      exponent: [],
+    }
+
+    proof padding_keeps_value(@units.magnitude.value(), @places + 1)
+    proof has_value_of_trimmed_digits(numeral, digits.bytes, self)
+    prove numeral.is_written_as(printed)
+    printed
   }
 }

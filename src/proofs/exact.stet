@@ -66,3 +66,54 @@ proof fn has_value_of_shifted_digits(numeral: Numeral, number: Exact) {
   prove big.power(10, up) * big.power(10, number.places)
     == big.power(10, shift) * numeral.denominator()
 }
+
+proof fn zeros_have_no_value(zeros: [u8]) {
+  require every c in zeros { c == '0' }
+  claim value_of_digits(zeros, 10) == 0
+
+  if zeros.size > 0 { zeros_have_no_value(zeros[..zeros.size - 1]) }
+}
+
+proof fn digits_are_characters(digits: [u8]) {
+  require is_digits(digits)
+  claim digits.char_count() == digits.size
+
+  if digits.size > 0 { digits_are_characters(digits[..digits.size - 1]) }
+}
+
+proof fn padding_keeps_value(n: Int, width: Int) {
+  spec padded = decimal(n).pad_start(width, '0')
+
+  require n >= 0
+
+  claim is_digits(padded) and value_of_digits(padded, 10) == n
+  claim padded.size == max(width, decimal(n).size)
+
+  zeros = repeated_byte('0', width - decimal(n).size)
+  digits_are_characters(decimal(n))
+  decimal_back(n)
+  zeros_have_no_value(zeros)
+  value_of_joined(zeros, decimal(n))
+}
+
+// Putting a point among a number's digits, and dropping the zeros at the end, keeps its value.
+proof fn has_value_of_trimmed_digits(numeral: Numeral, digits: [u8], number: Exact) {
+  spec kept = numeral.whole.size + numeral.fraction.size
+
+  require value_of_digits(digits, 10) == number.units.magnitude.value()
+  require numeral.is_negative == number.units.negative, numeral.exponent.size == 0
+  require kept <= digits.size, digits.size == numeral.whole.size + number.places
+  require digits[..kept] == numeral.whole + numeral.fraction
+  require every i in kept..digits.size { digits[i] == '0' }
+
+  claim numeral.has_value(number)
+
+  zeros = digits[kept..]
+  zeros_have_no_value(zeros)
+  prove digits == digits[..kept] + zeros
+  value_of_joined(digits[..kept], zeros)
+  value_of_joined(numeral.whole, numeral.fraction)
+  big.exponents_add(10, numeral.fraction.size, zeros.size)
+  prove numeral.power() == 0
+  prove number.units.value() == numeral.numerator() * big.power(10, zeros.size)
+}
