@@ -76,6 +76,20 @@ pub spec fn spells(text: [u8], number: Exact) -> Bool {
   any numeral: Numeral { numeral.is_written_as(text) and numeral.has_value(number) }
 }
 
+pub spec fn is_readable_as(text: [u8], number: Exact) -> Bool {
+  any numeral: Numeral {
+    numeral.is_written_as(text) and numeral.has_value(number) and numeral.is_within_limits()
+  }
+}
+
+pub spec fn Exact.equals(self, other: Exact) -> Bool {
+  @units.value() * big.power(10, other.places) == other.units.value() * big.power(10, @places)
+}
+
+pub spec fn Exact.has_few_digits(self) -> Bool {
+  @units.magnitude.value() < big.power(10, 200) and @places < 200
+}
+
 // ## Reading and printing
 
 pub fn power_of_ten(exponent: Size) -> big.Integer { big.Integer.from_int(10).pow(exponent) }
@@ -149,6 +163,9 @@ pub Exact is Shown {
   fn text(self) -> Text {
     claim spells(result, self)
 
+    // A number that's short enough can be sent back as it's printed.
+    claim if @has_few_digits() { is_readable_as(result, self) }
+
     sign = if @units.negative { "-" } else { "" }
     digits = @units.magnitude.decimal().pad_start(@places + 1, '0')
     point = digits.size - @places
@@ -165,6 +182,43 @@ pub Exact is Shown {
     proof padding_keeps_value(@units.magnitude.value(), @places + 1)
     proof has_value_of_trimmed_digits(numeral, digits.bytes, self)
     prove numeral.is_written_as(printed)
+    prove if @has_few_digits() { numeral.is_within_limits() } by {
+      digit_count_is_bounded(@units.magnitude.value(), 200)
+    }
+
     printed
+  }
+}
+
+// ## What follows
+
+// No text spells two different numbers.
+pub proof fn text_has_one_value(text: [u8], a: Exact, b: Exact) {
+  require spells(text, a), spells(text, b)
+  claim a.equals(b)
+
+  prove every first: Numeral, second: Numeral {
+    if first.is_written_as(text)
+        and second.is_written_as(text)
+        and first.has_value(a)
+        and second.has_value(b) {
+      a.equals(b)
+    }
+  } by {
+    cuts_into_its_parts(first, text)
+    cuts_into_its_parts(second, text)
+    prove first.has_same_parts(second)
+    has_equal_values(first, a, b)
+  }
+}
+
+pub proof fn spells_equal_numbers(text: [u8], a: Exact, b: Exact) {
+  require spells(text, a), a.equals(b)
+  claim spells(text, b)
+
+  prove every numeral: Numeral {
+    if numeral.has_value(a) { numeral.has_value(b) }
+  } by {
+    has_equal_values(numeral, a, b)
   }
 }

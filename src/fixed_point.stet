@@ -4,6 +4,8 @@ import json { Json }
 import sql { Row }
 import ./exact { Exact }
 
+part proofs/fixed_point
+
 pub type WordBits = Int where 1 <= it <= 64
 pub type FractionBits = Int where 0 <= it <= 64
 
@@ -20,6 +22,11 @@ pub spec fn Format.holds(self, raw: Int) -> Bool {
 // Says that raw / 2^fraction_bits == units / 10^places, without a division that could round.
 pub spec fn Format.stands_for(self, raw: Int, number: Exact) -> Bool {
   raw * big.power(10, number.places) == number.units.value() * big.power(2, @fraction_bits)
+}
+
+// Says that `raw` stands for `value`, which isn't padded to more places than a format can need.
+spec fn Format.decodes_to(self, raw: Int, value: Exact) -> Bool {
+  @stands_for(raw, value) and value.places <= 64
 }
 
 pub spec fn Format.represents(self, number: Exact) -> Bool {
@@ -42,7 +49,7 @@ spec fn Format.is_next_below(self, below: Exact?, number: Exact) -> Bool {
     if @holds(raw) { @excess(raw, number) >= 0 }
   }
 
-  any raw: Int { @stands_for(raw, value) and @is_greatest_below(raw, number) }
+  any raw: Int { @decodes_to(raw, value) and @is_greatest_below(raw, number) }
 }
 
 spec fn Format.is_next_above(self, above: Exact?, number: Exact) -> Bool {
@@ -50,7 +57,7 @@ spec fn Format.is_next_above(self, above: Exact?, number: Exact) -> Bool {
     if @holds(raw) { @excess(raw, number) <= 0 }
   }
 
-  any raw: Int { @stands_for(raw, value) and @is_least_above(raw, number) }
+  any raw: Int { @decodes_to(raw, value) and @is_least_above(raw, number) }
 }
 
 spec fn Format.is_greatest_below(self, raw: Int, number: Exact) -> Bool {
@@ -89,7 +96,7 @@ pub fn Format.encode(self, number: Exact) -> Int? {
 
 // Returns the number that `raw` stands for.
 pub fn Format.decode(self, raw: Int) -> Exact {
-  claim @stands_for(raw, result)
+  claim @decodes_to(raw, result)
 
   // Dividing by 2 is multiplying by 5 and dividing by 10.
   proof tens_are_twos_times_fives(@fraction_bits)
@@ -138,4 +145,31 @@ pub fn Format.nearest(self, number: Exact) -> Nearest {
 
   prove if not @represents(number) { @is_greatest_below(@max_raw(), number) }
   Nearest { below: @decode(@max_raw()), above: none }
+}
+
+// ## From text to text
+
+// The gain that's sent for a raw integer is the number that the engineer wrote.
+pub proof fn gain_is_sent_as_written(format: Format, written: Str) {
+  claim if Exact.read(written) is some(gain) and format.encode(gain) is some(raw) {
+    exact.spells(written, format.decode(raw))
+      and exact.spells("{format.decode(raw)}", format.decode(raw))
+  }
+
+  if Exact.read(written) is some(gain) and format.encode(gain) is some(raw) {
+    stands_for_equal_numbers(format, raw, gain, format.decode(raw))
+    exact.spells_equal_numbers(written, gain, format.decode(raw))
+  }
+}
+
+// Any of a format's values, such as a `nearest` one, can be copied from a reply into an upload.
+pub proof fn printed_value_can_be_uploaded(format: Format, raw: Int, value: Exact) {
+  require format.holds(raw), format.decodes_to(raw, value)
+  claim Exact.read("{value}") is some(copied) and format.encode(copied) == raw
+
+  values_have_few_digits(format, raw, value)
+  if Exact.read("{value}") is some(copied) {
+    exact.text_has_one_value("{value}", value, copied)
+    stands_for_equal_numbers(format, raw, value, copied)
+  }
 }

@@ -47,3 +47,12 @@ test "a value that's printed reads back as the same raw integer" (format: Format
   nudged = if printed.has('.') { printed } else { "{printed}." }
   expect format.encode(number("{nudged}{"0".repeat(64)}1")) is none
 }
+
+test "a nearest value that's copied from the JSON fits" (format: Format, units: Int, shift: u8) {
+  gain = number("{units}e-{shift % 40}")
+  if format.encode(gain) is not none { return }
+
+  copied = json.decode<Nearest>(json.encode(format.nearest(gain)))
+  sides = [copied.below, copied.above].filter_map(side => side)
+  expect not sides.is_empty() and sides.all(side => format.encode(side) is not none)
+}

@@ -117,3 +117,34 @@ proof fn has_value_of_trimmed_digits(numeral: Numeral, digits: [u8], number: Exa
   prove numeral.power() == 0
   prove number.units.value() == numeral.numerator() * big.power(10, zeros.size)
 }
+
+proof fn digit_count_is_bounded(n: Int, most: Int) {
+  require 0 <= n < big.power(10, most), most >= 1
+  claim decimal(n).size <= most
+
+  if n >= 10 { digit_count_is_bounded(n / 10, most - 1) }
+}
+
+proof fn has_equal_values(numeral: Numeral, a: Exact, b: Exact) {
+  require numeral.has_value(a)
+  claim numeral.has_value(b) == a.equals(b)
+
+  (top, bottom) = (numeral.numerator(), numeral.denominator())
+  prove bottom > 0
+  fractions_are_transitive(
+    top,
+    bottom,
+    a.units.value(),
+    big.power(10, a.places),
+    b.units.value(),
+    big.power(10, b.places),
+  )
+}
+
+// If a / b == c / d, then e / f equals both or neither.
+pub proof fn fractions_are_transitive(a: Int, b: Int, c: Int, d: Int, e: Int, f: Int) {
+  require b > 0, d > 0, a * d == c * b
+  claim (a * f == e * b) == (c * f == e * d)
+
+  prove (a * f - e * b) * d == (c * f - e * d) * b
+}
