@@ -8,7 +8,7 @@ import server/owned
 import server/row
 import server/row_ids { Id }
 import server/verbs { Verbs }
-import ./access { Engineer, Models }
+import ./access { Engineer, GainSets, Models }
 import ./exact { Exact }
 import ./fixed_point { Format }
 import ./models
@@ -45,11 +45,24 @@ data Published is Json {
   published_at: Moment,
 }
 
+// Says that every field is this version's.
+spec fn Published.shows(self, stored: Version) -> Bool {
+  set = stored.set
+  @model == stored.model
+    and @version == stored.version
+    and @format == set.format
+    and @kp_raw == set.kp_raw
+    and @ki_raw == set.ki_raw
+    and @format.stands_for(@kp_raw, @kp)
+    and @format.stands_for(@ki_raw, @ki)
+    and @max_error == set.max_error
+    and @steps == set.steps
+    and @published_by == stored.published_by
+    and @published_at == stored.published_at
+}
+
 fn Version.view(self) -> Published {
-  claim result.format == @set.format
-  claim result.kp_raw == @set.kp_raw and result.format.stands_for(result.kp_raw, result.kp)
-  claim result.ki_raw == @set.ki_raw and result.format.stands_for(result.ki_raw, result.ki)
-  claim result.max_error == @set.max_error and result.steps == @set.steps
+  claim result.shows(self)
 
   Published {
     model: @model,
@@ -85,6 +98,16 @@ fn publish(engineer: Engineer, edit tx: Tx, model: Str, proposal: Proposal) -> O
     saved_model == model and set.is_exactly(proposal)
   }
 
+  claim before db.Tx.insert<GainSets, sql.Everyone, NewVersion>(_, _, new) {
+    new.model == model and new.set.is_exactly(proposal) and new.published_by == engineer.id
+  }
+
+  claim if succeeds and result is :published(sent) {
+    any add_version returned saved {
+      sent.shows(saved) and saved.model.value == model and saved.set.is_exactly(proposal)
+    }
+  }
+
   claim if succeeds and result is :rejected(explanation) {
     explanation.is_right_for(proposal) and add_version never called
   }
@@ -96,20 +119,29 @@ fn publish(engineer: Engineer, edit tx: Tx, model: Str, proposal: Proposal) -> O
   }
 }
 
+data NewVersion is Row { model: Text, version: Int, set: GainSet, published_by: Text }
+
 // If two uploads read the same last version, the database lets one commit, and the other runs
 // again.
 fn add_version(engineer: Engineer, edit tx: Tx, model: Str, set: GainSet) -> Version {
+  claim if succeeds { result.model.value == model and result.set == set }
+
   sets = access.gain_sets(engineer)
   last =
     row.required(tx.one<Int>("select coalesce(max(version), 0) from {sets} where model = {model}"))
-  row.required(tx.execute_one<Version>("""
-    insert into {sets}
-      (model, version, word_bits, fraction_bits, kp_raw, ki_raw, max_error, steps, published_by)
-    values (
-      {model}, {last + 1}, {set.format.word_bits}, {set.format.fraction_bits},
-      {set.kp_raw}, {set.ki_raw}, {set.max_error}, {set.steps}, {engineer.id})
-    returning *
-    """))
+  version = last + 1
+  tx.insert(sets, NewVersion { model, version, set, published_by: engineer.id })
+
+  // No proof can see what a column, a default or a trigger does to a value, and a version can't be
+  // mended later. So it's read back before the commit, in the same round trip as the insert.
+  saved = row.required(
+    tx.one<Version>("select * from {sets} where model = {model} and version = {version}")
+  )
+  if saved.model.value != model or saved.set != set {
+    fail error.other("the database didn't store a gain set as it was given")
+  }
+
+  saved
 }
 
 // ## Reading

@@ -241,6 +241,23 @@ test "the database keeps published versions as they are, and refuses unsafe ones
   })
 }
 
+test "a set that the database would store differently isn't published" {
+  with_server(() => {
+    ann = engineer_with_models()
+    run_sql("""
+      create function halve_kp() returns trigger language plpgsql
+      as 'begin new.kp_raw := new.kp_raw / 2; return new; end'
+      """)
+    run_sql(
+      "create trigger halve before insert on gain_set for each row execute function halve_kp()"
+    )
+
+    expect publish(ann, "mx").status() == 500
+    expect test_db.rows("select * from gain_set").is_empty()
+    expect publish(ann, "mx", proposal(kp: "0")).int_at("version") == 1
+  })
+}
+
 fn copy_of_first_mx_set(model: Str, version: Int) -> sql.Statement {
   """
     insert into gain_set
