@@ -2,7 +2,7 @@
 // functions, so a handler can only reach what its caller may.
 
 import error
-import sql
+import sql { Row }
 import server/api_keys_sql
 import server/auth
 import server/db
@@ -55,12 +55,52 @@ pub fn models(_: Engineer) -> sql.Writable<Models, sql.Everyone> { Models.rows()
 pub fn gain_sets(_: Engineer) -> sql.Writable<GainSets, sql.Everyone> { GainSets.rows() }
 pub fn drives(_: Engineer) -> sql.Writable<Drives, sql.Everyone> { Drives.rows() }
 
-// This is all that a drive can reach. It fails with 401 for any other caller, or a revoked drive.
-pub fn own_gain_sets(drive: SignedIn<Text>) -> sql.Rows<GainSets> {
-  id = api_keys_sql.device_of(drive).to_int() else panic("a key's device is a drive's id")
+// ## What a drive may reach
+
+// A drive that isn't revoked. Only `admit_drive` makes one, from the caller's own row.
+pub type Drive { pub readonly id: Int, pub readonly model: Text, pub readonly newest_version: Int? }
+
+data DriveRow is Row { id: Int, model: Text, newest_version: Int?, revoked_at: Moment? }
+
+// Fails with 401 for a revoked drive, or a caller who isn't a drive.
+pub fn admit_drive(caller: SignedIn<Text>) -> Drive {
+  // It's the drive that the caller's key was made for.
+  claim if succeeds {
+    any api_keys_sql.device_of(asked) returned device {
+      asked.id == caller.id and parsed_int(device) == result.id
+    }
+  }
+
+  // Its row was read for this request, and wasn't revoked.
+  claim if succeeds {
+    any db.one<DriveRow>(_) returned some(row) {
+      row.id == result.id
+        and row.revoked_at is none
+        and row.model == result.model
+        and row.newest_version == result.newest_version
+    }
+  }
+
+  id = api_keys_sql.device_of(caller).to_int() else panic("a key's device is a drive's id")
+  found = db.one<DriveRow>("""
+    select id, model, revoked_at,
+      (select max(version) from {GainSets.rows()} where gain_set.model = drive.model) as newest_version
+    from {Drives.rows()} where id = {id}
+    """)
 
   // Revoking a drive removes its key. Its row is checked too, so that no stray key outlasts that.
-  model = db.one<Text>("select model from {Drives.rows()} where id = {id} and revoked_at is null")
-    else fail error.new(401, "this drive is revoked")
-  GainSets.rows().where("model = {model}").read_only()
+  row = found else fail revoked()
+  if row.id != id {
+    fail error.other("the database returned another drive's row")
+  }
+
+  if row.revoked_at is not none { fail revoked() }
+  Drive { id, model: row.model, newest_version: row.newest_version }
+}
+
+fn revoked() -> error.Error { error.new(401, "this drive is revoked") }
+
+// This is all that a drive can reach.
+pub fn own_gain_sets(drive: Drive) -> sql.Rows<GainSets> {
+  GainSets.rows().where("model = {drive.model}").read_only()
 }

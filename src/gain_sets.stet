@@ -102,6 +102,7 @@ fn publish(engineer: Engineer, edit tx: Tx, model: Str, proposal: Proposal) -> O
     new.model == model and new.set.is_exactly(proposal) and new.published_by == engineer.id
   }
 
+  // The reply shows the row that was saved, or else says what's wrong and saves nothing.
   claim if succeeds and result is :published(sent) {
     any add_version returned saved {
       sent.shows(saved) and saved.model.value == model and saved.set.is_exactly(proposal)
@@ -159,13 +160,37 @@ fn list_versions(
 }
 
 fn show_version(engineer: Engineer, model: Str, version: Int) -> Published {
-  sets = access.gain_sets(engineer)
-  error.found(db.one<Version>("select * from {sets} where model = {model} and version = {version}"))
-    .view()
+  claim if succeeds { result.model.value == model and result.version == version }
+
+  error.found(read_version(access.gain_sets(engineer).read_only(), model, version))
 }
 
-fn newest_version(drive: SignedIn<Text>) -> Published {
-  newest =
-    db.one<Version>("select * from {access.own_gain_sets(drive)} order by version desc limit 1")
-  (newest else fail error.not_found("this drive's model has no gain set yet")).view()
+fn newest_version(caller: SignedIn<Text>) -> Published {
+  // A set is only sent to a drive that's in service, and it's the newest for that drive's model.
+  // - That the database reports the greatest version as the newest is only tested.
+  claim if succeeds {
+    any access.admit_drive(asked) returned drive {
+      asked.id == caller.id
+        and result.model.value == drive.model
+        and result.version == drive.newest_version
+    }
+  }
+
+  claim if succeeds {
+    any db.one<Version>(_) returned some(stored) { result.shows(stored) }
+  }
+
+  drive = access.admit_drive(caller)
+  newest = drive.newest_version else fail error.not_found("this drive's model has no gain set yet")
+  row.required(read_version(access.own_gain_sets(drive), drive.model, newest))
+}
+
+// A proof can't see which rows a statement picks, so the row is tested here.
+fn read_version(sets: sql.Rows<GainSets>, model: Str, version: Int) -> Published? {
+  stored = try db.one<Version>("select * from {sets} where model = {model} and version = {version}")
+  if stored.model.value != model or stored.version != version {
+    fail error.other("the database returned another version than was asked for")
+  }
+
+  stored.view()
 }

@@ -424,6 +424,25 @@ test "an unsafe set isn't sent to a drive, even if it gets into the database" {
   })
 }
 
+test "a drive gets the greatest version, and not the latest by the clock" {
+  with_server(() => {
+    ann = engineer_with_models()
+    _ = publish(ann, "mx")
+    drive = new_drive(ann, "mx").1
+    run_sql("""
+      insert into gain_set
+      select model, 2, word_bits, fraction_bits, kp_raw, ki_raw, max_error, steps, published_by,
+        published_at - interval '1 day'
+      from gain_set
+      """)
+
+    // Another model is further on.
+    for _ in 0..3 { _ = publish(ann, "vx") }
+    fetched = drive.get("/gains")
+    expect fetched.text_at("model") == "mx" and fetched.int_at("version") == 2
+  })
+}
+
 test "only a drive's key fetches gains" {
   with_server(() => {
     ann = engineer_with_models()
@@ -483,6 +502,17 @@ test "a revoked drive gets nothing even if its key is left behind" {
     _ = publish(ann, "mx")
     drive = new_drive(ann, "mx").1
     run_sql("update drive set revoked_at = now()")
+    expect drive.get("/gains").status() == 401
+  })
+}
+
+test "a key whose drive has no row gets nothing" {
+  with_server(() => {
+    ann = engineer_with_models()
+    _ = publish(ann, "mx")
+    (drive, _) = (new_drive(ann, "mx").1, new_drive(ann, "mx", "SN 2"))
+    run_sql("alter table drive disable trigger user")
+    run_sql("delete from drive where serial = 'SN 1'")
     expect drive.get("/gains").status() == 401
   })
 }
