@@ -85,6 +85,11 @@ type Outcome = published(Published) | rejected(Explanation)
 
 Outcome is http.Reply {
   fn respond(take self) -> Response {
+    claim result.bytes() is some(body) and match old self {
+      :published(version) => result.status == 201 and body == json.encode(version)
+      :rejected(explanation) => result.status == 422 and body == json.encode(explanation)
+    }
+
     match self {
       :published(version) => http.json(201, json.encode(version))
       :rejected(explanation) => http.json(422, json.encode(explanation))

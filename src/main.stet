@@ -17,6 +17,13 @@ import ./gain_sets
 import ./models
 
 fn add_routes(edit router: http.Router<Text>) {
+  // Every other route needs a session or a key.
+  claim before http.Router.adds(_, route, _) {
+    route.entry is :credential | :staff
+      or route.text == "POST /login"
+      or route.text == "GET /healthz"
+  }
+
   engineers.add_routes(edit router)
   models.add_routes(edit router)
   gain_sets.add_routes(edit router)
