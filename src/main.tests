@@ -8,6 +8,7 @@ import server/db { Schema }
 import server/request_search
 import server/scenarios { Reply, TestClient, anonymous, as_user, kill, start, wait }
 import server/test_db
+import server/two_worlds
 
 with scenarios
 
@@ -572,6 +573,21 @@ test "a drive's key outlasts the engineer who made it" {
     expect log_in("admin").post("/engineers/{author}/disable", "").status() == 204
     wait(13h)
     expect drive.get("/gains").status() == 200
+  })
+}
+
+// ## What a drive can't find out
+
+test "nobody else can tell that a model has a new set" {
+  set_time_limit(5m)
+  two_worlds.run(with_server, worlds => {
+    ann = engineer_with_models()
+    _ = add_model(ann, "untuned")
+    _ = publish(ann, "vx")
+    (id, revoked) = new_drive(ann, "mx")
+    _ = ann.post("/drives/{id}/revoke", "")
+    outsiders = [revoked, new_drive(ann, "vx").1, new_drive(ann, "untuned").1, anonymous()]
+    _ = worlds.secretly(owner: ann, outsiders, () => publish(ann, "mx", proposal(kp: "0.75")))
   })
 }
 
