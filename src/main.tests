@@ -576,6 +576,92 @@ test "a drive's key outlasts the engineer who made it" {
   })
 }
 
+// ## Against a plain model
+
+type ModelName = mx | vx
+type Action = upload(ModelName, i16) | add_drive(ModelName) | new_key(u8) | revoke(u8) | restart
+type Actions = List<Action> where it.size <= 12
+
+// Every key that was ever made, including those that shouldn't work any more.
+data IssuedKey { client: TestClient, drive: Int, model: ModelName, works: Bool = true }
+
+data PlainRegistry {
+  // Each model's accepted values of ki_raw, oldest first.
+  gains: [List<Int>; 2] = [[], []],
+  keys: List<IssuedKey> = [],
+  revoked: Set<Int> = Set(),
+}
+
+fn PlainRegistry.add_drive(edit self, ann: TestClient, model: ModelName) {
+  (drive, client) = new_drive(ann, model.name, "SN {@keys.size}")
+  @keys.push(IssuedKey { client, drive, model })
+}
+
+fn PlainRegistry.end_keys(edit self, drive: Int) {
+  for edit key in @keys {
+    if key.drive == drive { key.works = false }
+  }
+}
+
+// Takes the action on both the server and the model.
+fn PlainRegistry.act(edit self, ann: TestClient, action: Action) {
+  match action {
+    :upload(model, ki_raw) => {
+      // A raw integer of 1 is 0.000030517578125 in Q15.
+      ki = "{Int(ki_raw) * 30_517_578_125}e-15"
+      is_safe = Int(ki_raw).abs() * 2_048 * 64 < 1 << 31
+      expect publish(ann, model.name, proposal(ki: ki, steps: 64)).status()
+        == if is_safe { 201 } else { 422 }
+      if is_safe { @gains[Int(model)].push(ki_raw) }
+    }
+    :add_drive(model) => @add_drive(ann, model)
+    :new_key(pick) => {
+      last = @keys[pick % @keys.size]
+      reply = ask_for_key(ann, last.drive)
+      expect reply.status() == if @revoked.has(last.drive) { 409 } else { 201 }
+      @end_keys(last.drive)
+      if reply.status() == 201 {
+        @keys.push(IssuedKey { client: with_key(reply), drive: last.drive, model: last.model })
+      }
+    }
+    :revoke(pick) => {
+      drive = @keys[pick % @keys.size].drive
+      expect ann.post("/drives/{drive}/revoke", "").status() == 200
+      @revoked.add(drive)
+      @end_keys(drive)
+    }
+    :restart => {
+      kill()
+      start([])
+    }
+  }
+}
+
+fn PlainRegistry.check_fetch(self, key: IssuedKey) {
+  (reply, gains) = (key.client.get("/gains"), @gains[Int(key.model)])
+  if not key.works {
+    expect reply.status() == 401
+  } else if gains.last() is some(ki_raw) {
+    expect reply.text_at("model") == key.model.name
+    expect reply.int_at("version") == gains.size and reply.int_at("ki_raw") == ki_raw
+  } else {
+    expect reply.status() == 404
+  }
+}
+
+test "after any actions, every key gets what a plain model says" (actions: Actions) {
+  set_time_limit(5m)
+  with_server(() => {
+    ann = engineer_with_models()
+    var registry = PlainRegistry {}
+    for model in ModelName.all { registry.add_drive(ann, model) }
+    for action in actions {
+      registry.act(ann, action)
+      for key in registry.keys { registry.check_fetch(key) }
+    }
+  })
+}
+
 // ## What a drive can't find out
 
 test "nobody else can tell that a model has a new set" {
@@ -592,6 +678,30 @@ test "nobody else can tell that a model has a new set" {
 }
 
 // ## Races and failures
+
+test "a drive that fetches during uploads gets whole sets, and never goes back" {
+  with_server(() => {
+    ann = engineer_with_models()
+    _ = publish(ann, "mx", proposal(steps: 1))
+    drive = new_drive(ann, "mx").1
+
+    // Each of mx's versions has its own number as its step count, and vx's have 63.
+    seen = tasks.map_index(3, task => List.filled_by(12, round => {
+      reply = match task {
+        0 => drive.get("/gains")
+        1 => publish(ann, "mx", proposal(steps: round + 2))
+        else => publish(ann, "vx")
+      }
+
+      (reply.int_at("version"), reply.int_at("steps"))
+    }))
+
+    fetched = seen[0]
+    expect fetched.all(((version, steps)) => version == steps) and fetched.is_sorted()
+    expect fetched.first() != fetched.last()
+    expect drive.get("/gains").int_at("version") == 13
+  })
+}
 
 test "a key that's made while its drive is being revoked never works" {
   with_server(() => {
