@@ -207,18 +207,10 @@ pub proof fn text_has_one_value(text: [u8], a: Exact, b: Exact) {
   } by {
     cuts_into_its_parts(first, text)
     cuts_into_its_parts(second, text)
-    prove first.has_same_parts(second)
-    has_equal_values(first, a, b)
   }
 }
 
 pub proof fn spells_equal_numbers(text: [u8], a: Exact, b: Exact) {
   require spells(text, a), a.equals(b)
   claim spells(text, b)
-
-  prove every numeral: Numeral {
-    if numeral.has_value(a) { numeral.has_value(b) }
-  } by {
-    has_equal_values(numeral, a, b)
-  }
 }

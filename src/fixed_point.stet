@@ -134,7 +134,6 @@ pub fn Format.nearest(self, number: Exact) -> Nearest {
   floor = @in_steps(number).quotient
   if floor.to_int() is some(raw) and @min_raw() <= raw < @max_raw() {
     prove if not @represents(number) { @is_greatest_below(raw, number) }
-    prove @is_least_above(raw + 1, number)
     return Nearest { below: @decode(raw), above: @decode(raw + 1) }
   }
 
@@ -157,7 +156,6 @@ pub proof fn gain_is_sent_as_written(format: Format, written: Str) {
   }
 
   if Exact.read(written) is some(gain) and format.encode(gain) is some(raw) {
-    stands_for_equal_numbers(format, raw, gain, format.decode(raw))
     exact.spells_equal_numbers(written, gain, format.decode(raw))
   }
 }

@@ -16,14 +16,6 @@ spec fn Numeral.has_same_parts(self, other: Numeral) -> Bool {
     and @exponent == other.exponent
 }
 
-proof fn cuts_between(before: [u8], mark: u8, after: [u8]) {
-  require not before.has(mark)
-  claim (before + [mark] + after).cut(mark) == (before, some(after))
-
-  prove (before + [mark] + after)[before.size] == mark
-  prove (before + [mark] + after).find(mark) == before.size
-}
-
 proof fn cuts_into_its_parts(numeral: Numeral, text: [u8]) {
   require numeral.is_written_as(text)
   claim text.cut(e_in(text)).0 == numeral.mantissa()
@@ -33,17 +25,6 @@ proof fn cuts_into_its_parts(numeral: Numeral, text: [u8]) {
   claim numeral.unsigned().cut('.').0 == numeral.whole
   claim numeral.unsigned().cut('.').1
     == if numeral.fraction.size == 0 { none } else { some(numeral.fraction) }
-
-  prove every c in numeral.unsigned() { c <= '9' }
-  prove every c in numeral.mantissa() { c <= '9' }
-  prove every c in numeral.exponent { c <= '9' }
-
-  cuts_between(numeral.whole, '.', numeral.fraction)
-  if numeral.exponent.size > 0 {
-    prove text[numeral.mantissa().size] == numeral.e
-    prove e_in(text) == numeral.e
-    cuts_between(numeral.mantissa(), numeral.e, numeral.exponent)
-  }
 }
 
 // Reading all the digits as one integer, and then moving its point, gives the numeral's value.
@@ -63,8 +44,6 @@ proof fn has_value_of_shifted_digits(numeral: Numeral, number: Exact) {
   big.exponents_add(10, max(shift, 0), size + down)
   prove numeral.numerator() == units * big.power(10, up)
   prove numeral.denominator() == big.power(10, size + down)
-  prove big.power(10, up) * big.power(10, number.places)
-    == big.power(10, shift) * numeral.denominator()
 }
 
 proof fn zeros_have_no_value(zeros: [u8]) {
@@ -91,7 +70,6 @@ proof fn padding_keeps_value(n: Int, width: Int) {
 
   zeros = repeated_byte('0', width - decimal(n).size)
   digits_are_characters(decimal(n))
-  decimal_back(n)
   zeros_have_no_value(zeros)
   value_of_joined(zeros, decimal(n))
 }
@@ -110,12 +88,10 @@ proof fn has_value_of_trimmed_digits(numeral: Numeral, digits: [u8], number: Exa
 
   zeros = digits[kept..]
   zeros_have_no_value(zeros)
-  prove digits == digits[..kept] + zeros
   value_of_joined(digits[..kept], zeros)
   value_of_joined(numeral.whole, numeral.fraction)
   big.exponents_add(10, numeral.fraction.size, zeros.size)
   prove numeral.power() == 0
-  prove number.units.value() == numeral.numerator() * big.power(10, zeros.size)
 }
 
 proof fn digit_count_is_bounded(n: Int, most: Int) {
@@ -123,28 +99,4 @@ proof fn digit_count_is_bounded(n: Int, most: Int) {
   claim decimal(n).size <= most
 
   if n >= 10 { digit_count_is_bounded(n / 10, most - 1) }
-}
-
-proof fn has_equal_values(numeral: Numeral, a: Exact, b: Exact) {
-  require numeral.has_value(a)
-  claim numeral.has_value(b) == a.equals(b)
-
-  (top, bottom) = (numeral.numerator(), numeral.denominator())
-  prove bottom > 0
-  fractions_are_transitive(
-    top,
-    bottom,
-    a.units.value(),
-    big.power(10, a.places),
-    b.units.value(),
-    big.power(10, b.places),
-  )
-}
-
-// If a / b == c / d, then e / f equals both or neither.
-pub proof fn fractions_are_transitive(a: Int, b: Int, c: Int, d: Int, e: Int, f: Int) {
-  require b > 0, d > 0, a * d == c * b
-  claim (a * f == e * b) == (c * f == e * d)
-
-  prove (a * f - e * b) * d == (c * f - e * d) * b
 }

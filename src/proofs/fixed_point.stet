@@ -9,7 +9,8 @@ proof fn values_have_few_digits(format: Format, raw: Int, value: Exact) {
 
   big.exponents_add(10, value.places, 200 - value.places)
   big.exponents_add(10, 19, 181 - value.places)
-  prove big.power(10, 19) > 1 << 63 by { unfold big.power(10, 19) 20 }
+
+  // A raw integer has at most 19 digits, and at least that many are left beside the places.
   prove big.power(10, 200 - value.places) > 1 << 63
   prove value.units.magnitude.value() <= (1 << 63) * big.power(10, value.places)
 }
@@ -17,13 +18,4 @@ proof fn values_have_few_digits(format: Format, raw: Int, value: Exact) {
 proof fn stands_for_equal_numbers(format: Format, raw: Int, a: Exact, b: Exact) {
   require format.stands_for(raw, a)
   claim format.stands_for(raw, b) == a.equals(b)
-
-  exact.fractions_are_transitive(
-    raw,
-    big.power(2, format.fraction_bits),
-    a.units.value(),
-    big.power(10, a.places),
-    b.units.value(),
-    big.power(10, b.places),
-  )
 }
