@@ -20,8 +20,9 @@
 - An admin chooses an engineer's first password, so the engineer should change it. There's no reset: disable the account, and add another.
 - Disabling an engineer leaves the sets that they published and the keys that they made.
 - A model's name has 1 to 100 ASCII letters, digits, dots, dashes and underscores, and starts with a letter or digit. Two names can't differ only by case, and a path has to spell one exactly. A model is never renamed or removed.
-- Each model's versions count up from 1 with no gaps. To go back to older gains, publish them again as a new version.
+- Each model's versions count up from 1 with no gaps. A gap that another program left before the database refused them stays, and counting goes on from the greatest version. To go back to older gains, publish them again as a new version.
 - A gain is written with up to 200 digits, and any exponent from -999 to 999.
 - When `ki` isn't representable, the worst case is worked out from the gain as written, so it may be a fraction, and `integrator_overflow` isn't listed.
 - Gains and worst cases are sent as strings, and raw integers as JSON numbers. A client has to read those as 64-bit integers if a word has over 53 bits.
+- A drive is never deleted, and keeps its id and its model. To retire or move one, revoke it.
 - A serial number has 1 to 100 characters, and is unique among its model's drives that aren't revoked. A revoked unit can be registered again, as a new drive with a new key.

@@ -67,17 +67,37 @@ The other problems are `kp_not_representable` and `ki_not_representable`. Those 
 Models, versions and drives are listed in pages of up to 100. Pass a page's `next` as `?after=`.
 
 ## What's proved and what's tested
-**Proved,** for every upload once its numbers have been read:
+**Proved,** for every input:
+- A gain's text is read as exactly the number that it spells, and every number of up to 200 digits, with any exponent from -999 to 999, is read. Gains, nearest values and worst cases are printed exactly. So a raw integer is printed as the number that the engineer wrote.
 - An accepted set's raw integers fit its word, and equal the proposed gains exactly. Its format, error and step count are those proposed.
 - An integrator that starts at zero and adds `ki_raw` × error stays within 32 bits, for any errors up to `max_error` and any number of them up to `steps`.
 - The check of that bound is exact, and can't overflow itself.
-- A set whose gains are representable and whose worst case is at most 2^31 - 1 is never rejected, and every rejection has the exact worst case.
-- The upload route only passes such a set on to be saved, under the model in its path.
+- A set whose gains are representable and whose worst case is at most 2^31 - 1 is never rejected.
+- A rejection has the exact worst case, and lists each of the upload's problems once, and no other. Its `nearest` values are the format's closest on each side, and a side is only left out if the format has none there. Either value fits the format if it's copied into the next upload.
+- The row that an upload gives to the database has just the proposed set, the model in its path and the engineer who sent it. A rejected upload adds no version.
+- A drive is only sent a set if the row of its key's drive was read for that request, and wasn't revoked. Every field that it's sent, including `model` and `version`, is that of one stored version.
+- Every route but `POST /login` and `GET /healthz` needs a session or a key.
 
-**Checked at run time:** the database refuses to store an unsafe set, to update or delete a published version, to move a drive to another model, or to undo a revocation. A stored set is tested against the format and the bound again each time that it's read.
+The proofs start at a gain's text, and stop at the values that are handed to the JSON and SQL libraries. They take the libraries' own claims on trust, and can't see what a statement does. They don't say that a request succeeds, so that's tested.
+
+**Checked on every call,** with a proof that nothing is published or sent unless the check passed. One that fails gives 500:
+- A new version is read back before the commit, and has to have the upload's model and set.
+- The drive's row that the database returns has to be the one that the key names. The set has to be for that row's model, and be the version that the database reported as its newest.
+- A stored set is tested against its format and the bound each time that it's read.
+
+**Checked by the database,** whichever program writes to it. It refuses to:
+- store an unsafe set, or a version that would leave a gap
+- update or delete a published version
+- delete a drive, change its id or its model, or undo its revocation
+- rename or delete a model
+- truncate the tables of models, sets or drives
+
+Whoever owns the tables can turn those rules off, and whoever can write to `st_key` can make a key for any drive that's in service. Rows that were stored before a rule was added aren't checked against it.
 
 **Only tested:**
-- Reading and printing decimal numbers, and a rejection's list of problems and nearest values. These are also compared with Python's exact fractions, through the built program.
-- The SQL that saves and fetches sets, and so that a drive gets the newest set for its own model and a revoked one gets nothing.
-- Accounts, keys, and who may call each route.
-- Uploads and revocations that race, lost replies, and crashes.
+- The JSON around the numbers, the sentence in a rejection's `error`, and which handler each route runs. Verdicts and replies are also compared with Python's exact fractions, through the built program.
+- That the SQL reports a model's greatest version as its newest, and that registering a drive, making its key and revoking it act on the right drive and model. What every key fetches is compared with a plain model of the registry.
+- That a drive can't tell when another model gets a set, and that a revoked drive can't tell when its own does.
+- Accounts, keys, and which signed-in callers may use each route. That includes keeping a drive's key from doing an engineer's work.
+- Listing models, versions and drives.
+- Uploads, fetches and revocations that race, lost replies, and crashes. A fetch that has already read its drive's row can still finish after a revocation.
