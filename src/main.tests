@@ -62,6 +62,26 @@ test "only an admin adds engineers, and a disabled one is shut out" {
   })
 }
 
+// Restarts the server with this name in its ADMIN settings, and logs in by it.
+fn start_with_admin(name: Str) -> TestClient {
+  start(["ADMIN_NAME={name}", "ADMIN_PASSWORD={password_of(name)}"])
+  log_in(name)
+}
+
+test "an admin who has left can be shut out by a new one" {
+  with_server(() => {
+    leaver = log_in("admin")
+    successor = start_with_admin("successor")
+    id = successor.get("/engineers").text_at("items.0.id")
+    expect successor.post("/engineers/{id}/disable", "").status() == 204
+    expect add_model(leaver, "mx").status() == 401
+
+    // Their old settings don't let them back in.
+    start(admin_settings())
+    expect anonymous().post("/login", credentials("admin")).status() == 403
+  })
+}
+
 test "a session ends at a logout, at a new password, and after 12 hours" {
   with_server(() => {
     (first, second, third) = (new_engineer("ann"), log_in("ann"), log_in("ann"))
