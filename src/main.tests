@@ -68,17 +68,57 @@ fn start_with_admin(name: Str) -> TestClient {
   log_in(name)
 }
 
+fn id_of(admin: TestClient, name: Str) -> Text {
+  listed = admin.get("/engineers")
+  index = List
+      .filled_by(listed.int_at("items.size"), i => listed.text_at("items.{i}.name"))
+      .find(name)
+    else panic("that engineer was added")
+  listed.text_at("items.{index}.id")
+}
+
+fn disable(admin: TestClient, name: Str) -> Reply {
+  admin.post("/engineers/{id_of(admin, name)}/disable", "")
+}
+
 test "an admin who has left can be shut out by a new one" {
   with_server(() => {
     leaver = log_in("admin")
     successor = start_with_admin("successor")
-    id = successor.get("/engineers").text_at("items.0.id")
-    expect successor.post("/engineers/{id}/disable", "").status() == 204
+    expect disable(successor, "admin").status() == 204
     expect add_model(leaver, "mx").status() == 401
 
     // Their old settings don't let them back in.
     start(admin_settings())
     expect anonymous().post("/login", credentials("admin")).status() == 403
+  })
+}
+
+type AdminName = admin | bea | cy
+type Starts = List<AdminName> where it.size <= 4
+
+test "whoever runs the server can shut out every account, and none can stop them" (starts: Starts) {
+  set_time_limit(5m)
+  with_server(() => {
+    var names: List<Text> = ["admin"]
+    for admin in starts {
+      _ = start_with_admin(admin.name)
+      names.push_unique(admin.name)
+    }
+
+    operator = start_with_admin("operator")
+    for name in names { expect disable(log_in(name), "operator").status() == 403 }
+    expect disable(operator, "operator").status() == 403
+
+    _ = new_engineer("ann")
+    names.push("ann")
+    for name in names {
+      account = log_in(name)
+      expect disable(operator, name).status() == 204
+      expect add_model(account, "mx").status() == 401
+    }
+
+    expect add_model(operator, "mx").status() == 201
   })
 }
 
