@@ -14,9 +14,11 @@
 5. A drive gets the newest set for its own model, and never another model's.
 6. A revoked drive gets nothing.
 7. Only engineers publish sets, and register or revoke drives.
+8. Whoever runs the server can shut out any account, even an admin's.
 
 ## Other rules
 - Every engineer may publish for every model, and manage every drive. An admin is an engineer too.
+- An admin can disable other engineers and earlier admins, but not themselves or a later admin. Admins who have the same `role` can't disable each other, so that takes a new one.
 - An admin chooses an engineer's first password, so the engineer should change it. There's no reset: disable the account, and add another.
 - Disabling an engineer leaves the sets that they published and the keys that they made.
 - A model's name has 1 to 100 ASCII letters, digits, dots, dashes and underscores, and starts with a letter or digit. Two names can't differ only by case, and a path has to spell one exactly. A model is never renamed or removed.

@@ -9,7 +9,9 @@ An HTTP service on Postgres that stores versioned current-loop gain sets for mot
     export ADMIN_NAME=admin ADMIN_PASSWORD='choose a long password'
     tmp/main
 
-The ADMIN settings add the first account, once. It listens on 127.0.0.1:8080 unless you set HOST and PORT, and HOSTS lists the names that it answers to.
+The ADMIN settings add an admin, once for each name. To replace an admin who has left or lost their password, restart with a name that no account has, log in by it, and disable the old one.
+
+The server listens on 127.0.0.1:8080 unless you set HOST and PORT, and HOSTS lists the names that it answers to.
 
 ## Using it
 Log in, add a model, and publish a set:
@@ -98,6 +100,6 @@ Whoever owns the tables can turn those rules off, and whoever can write to `st_k
 - The JSON around the numbers, the sentence in a rejection's `error`, and which handler each route runs. Verdicts and replies are also compared with Python's exact fractions, through the built program.
 - That the SQL reports a model's greatest version as its newest, and that registering a drive, making its key and revoking it act on the right drive and model. What every key fetches is compared with a plain model of the registry.
 - That a drive can't tell when another model gets a set, and that a revoked drive can't tell when its own does.
-- Accounts, keys, and which signed-in callers may use each route. That includes keeping a drive's key from doing an engineer's work.
+- Accounts, keys, and which signed-in callers may use each route. That includes keeping a drive's key from doing an engineer's work, and shutting out an admin.
 - Listing models, versions and drives.
 - Uploads, fetches and revocations that race, lost replies, and crashes. A fetch that has already read its drive's row can still finish after a revocation.

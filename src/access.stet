@@ -18,6 +18,7 @@ import ./database
 pub type Engineer = SignedIn<Text>
 pub type Admin = Staff<Text>
 
+// This is the first admin's role. Later admins have higher ones.
 pub const admin_role = 1
 
 // A bearer token is a drive's key or an engineer's session.

@@ -21,8 +21,12 @@ pub fn add_routes(edit router: http.Router<Text>) {
   router.change("POST /engineers/:id/disable", disable_engineer)
 }
 
-pub fn add_first_admin() {
-  members.add_admin_from_env("ADMIN_NAME", "ADMIN_PASSWORD", accounts, access.admin_role)
+// Adds the admin that the settings name, unless that name has been used before. An admin can only
+// disable a lower role, so each new one gets a role above all the others.
+pub fn add_admin_from_settings() {
+  highest = members_sql.list().items.map(member => member.role).max() else 0
+  role = max(highest + 1, access.admin_role)
+  members.add_admin_from_env("ADMIN_NAME", "ADMIN_PASSWORD", accounts, role)
 }
 
 // The library slows down wrong guesses, so the route needs no limit of its own.

@@ -45,7 +45,7 @@ fn main() {
   // handler has checked is still true when it commits.
   var opened = db.open_from_settings(db.all_serializable())
   opened.migrate<database.Migrations>()
-  with Db = opened { engineers.add_first_admin() }
+  with Db = opened { engineers.add_admin_from_settings() }
 
   cores.each(config.core_count(port), _ => {
     with Db = opened, session.Sessions = session_sql.in_db() {
