@@ -419,6 +419,14 @@ test "a model has one drive in service for each serial number" {
   })
 }
 
+test "a new serial number isn't called taken when an imported drive has the next id" {
+  with_server(() => {
+    ann = engineer_with_models()
+    run_sql("insert into drive (id, model, serial) values (1, 'vx', 'imported')")
+    expect register(ann, "mx", "SN 1").status() == 201
+  })
+}
+
 test "a drive keeps its model, and its revocation is final" {
   with_server(() => {
     ann = engineer_with_models()
