@@ -427,6 +427,38 @@ test "a new serial number isn't called taken when an imported drive has the next
   })
 }
 
+type DriveId = Int where 1 <= it <= 4
+type Unit = first | second | third
+type Change = add(ModelName, Unit) | import_as(DriveId, ModelName, Unit) | retire(DriveId)
+type Changes = List<Change> where it.size <= 10
+
+fn is_in_service(model: Str, serial: Str) -> Bool {
+  rows = test_db.rows("select model, serial from drive where revoked_at is null")
+  rows.any(row => row[0] == model and row[1] == serial)
+}
+
+test "a serial number is refused just when that drive is in service" (changes: Changes) {
+  set_time_limit(5m)
+  with_server(() => {
+    ann = engineer_with_models()
+    for change in changes {
+      match change {
+        :add(model, unit) => if is_in_service(model.name, unit.name) {
+          expect register(ann, model.name, unit.name).text_at("code") == "serial_taken"
+        } else {
+          expect register(ann, model.name, unit.name).status() == 201
+          expect is_in_service(model.name, unit.name)
+        }
+        :import_as(id, model, unit) => run_sql("""
+          insert into drive (id, model, serial) values ({id}, {model.name}, {unit.name})
+          on conflict do nothing
+          """)
+        :retire(id) => _ = ann.post("/drives/{id}/revoke", "")
+      }
+    }
+  })
+}
+
 test "a drive keeps its model, and its revocation is final" {
   with_server(() => {
     ann = engineer_with_models()
