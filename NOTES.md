@@ -26,5 +26,6 @@
 - A gain is written with up to 200 digits, and any exponent from -999 to 999.
 - When `ki` isn't representable, the worst case is worked out from the gain as written, so it may be a fraction, and `integrator_overflow` isn't listed.
 - Gains and worst cases are sent as strings, and raw integers as JSON numbers. A client has to read those as 64-bit integers if a word has over 53 bits.
+- A drive's id comes from a sequence, which skips any id that an imported drive has.
 - A drive is never deleted, and keeps its id and its model. To retire or move one, revoke it.
 - A serial number has 1 to 100 characters, and is unique among its model's drives that aren't revoked. A revoked unit can be registered again, as a new drive with a new key.

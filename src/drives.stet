@@ -36,11 +36,24 @@ Drive is Json { writes_null = true }
 
 fn register(engineer: Engineer, edit tx: Tx, model: Str, new: NewDrive) -> Created<Drive> {
   models.check_exists(engineer, edit tx, model)
-  added = tx.execute_one<Drive>("""
-    insert into {access.drives(engineer)} (model, serial) values ({model}, {new.serial})
-    on conflict do nothing returning *
-    """)
-  Created(added else fail error.conflict("that drive is already in service", code: "serial_taken"))
+  drives = access.drives(engineer)
+
+  // The conflict may be with the id, if another program stored a drive under an id of its own
+  // choosing. Each try takes the sequence's next one, so that no id is ever given out twice.
+  loop {
+    added = tx.execute_one<Drive>("""
+      insert into {drives} (model, serial) values ({model}, {new.serial})
+      on conflict do nothing returning *
+      """)
+    if added is some(drive) { return Created(drive) }
+
+    in_service = tx.one<Drive>("""
+      select * from {drives} where model = {model} and serial = {new.serial} and revoked_at is null
+      """)
+    if in_service is not none {
+      fail error.conflict("that drive is already in service", code: "serial_taken")
+    }
+  }
 }
 
 fn list_drives(
