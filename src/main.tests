@@ -81,6 +81,17 @@ fn disable(admin: TestClient, name: Str) -> Reply {
   admin.post("/engineers/{id_of(admin, name)}/disable", "")
 }
 
+test "the list shows an engineer as adding them did, and says when they're disabled" {
+  with_server(() => {
+    admin = log_in("admin")
+    added = admin.post("/engineers", credentials("ann"))
+    expect admin.get("/engineers").json_at("items.1") == added.body
+
+    _ = disable(admin, "ann")
+    expect admin.get("/engineers").json_at("items.1.disabled") == "true"
+  })
+}
+
 test "an admin who has left can be shut out by a new one" {
   with_server(() => {
     leaver = log_in("admin")
