@@ -1,5 +1,5 @@
 // Engineers' accounts. Nobody signs up by themselves: an admin adds them.
-import json { Json }
+import json { Json, RawJson }
 import server/account { Password }
 import server/db { Tx }
 import server/http { Anyone, NoLimit, Request, Response }
@@ -59,9 +59,19 @@ fn add_engineer(_: Admin, edit tx: Tx, new: Hashed) -> Response {
   members.add_account(edit tx, new.name, new.password, accounts).to_member().to_response(201)
 }
 
-data Engineers is Json { items: List<members.Member> }
+data Engineers is Json { items: List<RawJson> }
 
-fn list_engineers(_: Admin) -> Engineers { Engineers { items: members_sql.list().items } }
+fn list_engineers(_: Admin) -> Engineers {
+  Engineers { items: members_sql.list().items.map(as_sent) }
+}
+
+// A Member's own JSON is its saved form, whose fields aren't named as in the other replies.
+fn as_sent(member: members.Member) -> RawJson {
+  response = member.to_response()
+  json.decode<RawJson>(response.bytes() else panic("this response has no token")) catch _ {
+    panic("a member is sent as JSON")
+  }
+}
 
 // The sets that they published stay, and so do the keys that they gave to drives.
 fn disable_engineer(admin: Admin, edit tx: Tx, id: Str) {
