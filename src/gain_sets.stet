@@ -132,6 +132,11 @@ data NewVersion is Row { model: Text, version: Int, set: GainSet, published_by: 
 fn add_version(engineer: Engineer, edit tx: Tx, model: Str, set: GainSet) -> Version {
   claim if succeeds { result.model.value == model and result.set == set }
 
+  // The result is the row that the database gave back, and not a copy of what it was given.
+  claim if succeeds {
+    any db.Tx.one<Version>(_, _) returned some(stored) { stored == result }
+  }
+
   sets = access.gain_sets(engineer)
   last =
     row.required(tx.one<Int>("select coalesce(max(version), 0) from {sets} where model = {model}"))
