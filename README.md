@@ -70,14 +70,14 @@ Models, versions and drives are listed in pages of up to 100. Pass a page's `nex
 
 ## What's proved and what's tested
 **Proved,** for every input:
-- A gain's text is read as exactly the number that it spells, and every number of up to 200 digits, with any exponent from -999 to 999, is read. Gains, nearest values and worst cases are printed exactly. So a raw integer is printed as the number that the engineer wrote.
+- A gain's text is read as exactly the number that it spells, and every number that's written as in JSON, with up to 200 digits and any exponent from -999 to 999, is read. Gains, nearest values and worst cases are printed exactly. So a raw integer is printed as the number that the engineer wrote.
 - An accepted set's raw integers fit its word, and equal the proposed gains exactly. Its format, error and step count are those proposed.
 - An integrator that starts at zero and adds `ki_raw` × error stays within 32 bits, for any errors up to `max_error` and any number of them up to `steps`.
 - The check of that bound is exact, and can't overflow itself.
-- A set whose gains are representable and whose worst case is at most 2^31 - 1 is never rejected.
+- A well-formed set whose gains are representable and whose worst case is at most 2^31 - 1 is never rejected.
 - A rejection has the exact worst case, and lists each of the upload's problems once, and no other. Its `nearest` values are the format's closest on each side, and a side is only left out if the format has none there. Either value fits the format if it's copied into the next upload.
 - The row that an upload gives to the database has just the proposed set, the model in its path and the engineer who sent it. A rejected upload adds no version.
-- A drive is only sent a set if the row of its key's drive was read for that request, and wasn't revoked. Every field that it's sent, including `model` and `version`, is that of one stored version.
+- A drive's fetch only returns a set if the row of its key's drive was read for that request, and wasn't revoked. Every field that it's sent, including `model` and `version`, is that of one stored version. That its key gets no set from an engineer's route is only tested.
 - Every route but `POST /login` and `GET /healthz` needs a session or a key.
 
 The proofs start at a gain's text, and stop at the values that are handed to the JSON and SQL libraries. They take the libraries' own claims on trust, and can't see what a statement does. They don't say that a request succeeds, so that's tested.
@@ -94,7 +94,7 @@ The proofs start at a gain's text, and stop at the values that are handed to the
 - rename or delete a model
 - truncate the tables of models, sets or drives
 
-Whoever owns the tables can turn those rules off, and whoever can write to `st_key` can make a key for any drive that's in service. Rows that were stored before a rule was added aren't checked against it.
+Those rules stop mistakes, and not someone who sets out to break them. Whoever owns the tables can turn them off. Any other writer can skip all but those against unsafe sets and truncation, by tampering with the setting `stet.notes`. Whoever can write to `st_key` can make a key for any drive that's in service. So give other programs' roles only the rights that they need, and never `update` or `delete` on models, sets or drives. Rows that were stored before a rule was added aren't checked against it.
 
 **Only tested:**
 - The JSON around the numbers, the sentence in a rejection's `error`, and which handler each route runs. Verdicts and replies are also compared with Python's exact fractions, through the built program.
@@ -102,4 +102,9 @@ Whoever owns the tables can turn those rules off, and whoever can write to `st_k
 - That a drive can't tell when another model gets a set, and that a revoked drive can't tell when its own does.
 - Accounts, keys, and which signed-in callers may use each route. That includes keeping a drive's key from doing an engineer's work, and shutting out an admin.
 - Listing models, versions and drives.
-- Uploads, fetches and revocations that race, lost replies, and crashes. A fetch that has already read its drive's row can still finish after a revocation.
+- Uploads, fetches and revocations that race, lost replies, and crashes.
+
+Losing access doesn't stop a read that's already under way:
+- A fetch can finish after its drive is revoked, but only with a set that was published before that.
+- A fetch can finish after its key is replaced, even with a set that was published a moment later.
+- An engineer who holds a request open can still get its answer for about 3 seconds after being disabled.
