@@ -263,6 +263,21 @@ test "a malformed upload is told which field is wrong" {
   })
 }
 
+test "a gain that's neither a number nor a string is told that it may be either" {
+  with_server(() => {
+    ann = engineer_with_models()
+    for (field, body) in [
+      ("ki", proposal(ki: "true")),
+      ("kp", proposal(kp: "[1]")),
+      ("kp", proposal(kp: `{"value":1}`)),
+    ] {
+      reply = publish(ann, "mx", body)
+      expect reply.status() == 400 and reply.text_at("field") == field
+      expect reply.text_at("error") == "{field}: must be a number or a string"
+    }
+  })
+}
+
 test "uploads at the same time get versions of their own" {
   with_server(() => {
     engineers = [engineer_with_models(), new_engineer("bob")]
