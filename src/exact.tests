@@ -71,3 +71,29 @@ test "any text that's read prints as a number that reads the same" (text: Text) 
     expect reprinted(printed) == printed
   }
 }
+
+fn complaint_about(sent: Str) -> Text? {
+  _ = json.decode<Exact>(sent) catch e { return "{e.reason}" }
+  none
+}
+
+type Sent = number(Int, i16) | string(Text) | bool(Bool) | list(List<Int>) | object(Map<Text, Int>)
+
+test "any JSON value is read as a number, or told what's really wrong with it" (sent: Sent) {
+  (written, text): (Text, Text?) = match sent {
+    :number(units, power) => ("{units}e{power}", "{units}e{power}")
+    :string(string) => (json.quote(string), string)
+    :bool(value) => (json.encode(value), none)
+    :list(items) => (json.encode(items), none)
+    :object(members) => (json.encode(members), none)
+  }
+
+  match text {
+    none => expect complaint_about(written) == "must be a number or a string"
+    some(digits) => if Exact.read(digits) is some(number) {
+      expect json.decode<Exact>(written) == number
+    } else {
+      expect complaint_about(written) == Exact.misfit
+    }
+  }
+}
