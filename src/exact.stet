@@ -1,6 +1,8 @@
 // Decimal numbers that are never rounded. A gain is read into one of these straight from its text,
 // since going through a float could turn a gain that doesn't fit its format into one that does.
 import big
+import format
+import json { Json }
 
 part proofs/exact
 
@@ -187,6 +189,18 @@ pub Exact is Shown {
     }
 
     printed
+  }
+}
+
+// FromText alone would read the same values, but would say that any other "must be a string".
+pub Exact is Json {
+  fn put_to(self, edit out: json.Out, _: format.Levels) { out.put_text("{self}") }
+
+  fn get_from<I: format.Reader of json.In>(edit input: I, _: format.Levels) -> Exact? {
+    // Both kinds are read in the same way, so they're one case.
+    cases = format.Kind.all.map(kind => if kind is :number | :string { some(0) } else { none })
+    _ = try input.case_by_kind(cases, usual: [:number, :string])
+    input.read_or_unfit(Exact.read(try input.digits()), Exact.misfit)
   }
 }
 
