@@ -702,6 +702,101 @@ test "a drive's key outlasts the engineer who made it" {
   })
 }
 
+// ## One unit is one drive
+
+// Returns an engineer, who has published a set for each of mx and vx.
+fn engineer_with_sets() -> TestClient {
+  ann = engineer_with_models()
+  for model in ["mx", "vx"] { expect publish(ann, model).status() == 201 }
+  ann
+}
+
+fn revoke(engineer: TestClient, id: Int) -> Reply { engineer.post("/drives/{id}/revoke", "") }
+
+fn is_taken(reply: Reply) -> Bool {
+  reply.status() == 409 and reply.text_at("code") == "serial_taken"
+}
+
+test "a serial is trimmed, and names the same unit whatever the case of A to Z" {
+  with_server(() => {
+    ann = engineer_with_sets()
+    first = register(ann, "mx", " SN 1\r\n")
+    expect first.status() == 201 and first.text_at("serial") == "SN 1"
+    for serial in ["sn 1", "SN 1\t"] { expect is_taken(register(ann, "mx", serial)) }
+    expect register(ann, "vx", "sn 1").status() == 201
+
+    for serial in ["SN  1", "É1", "é1"] {
+      expect register(ann, "mx", serial).text_at("serial") == serial
+    }
+
+    longest = "x".repeat(100)
+    expect register(ann, "mx", " {longest}\n").text_at("serial") == longest
+  })
+}
+
+test "a serial that's blank, is too long or has a control character is refused" {
+  with_server(() => {
+    ann = engineer_with_sets()
+    for serial in ["SN\n2", "SN\u{0}2", "SN\u{7f}", "SN\u{c}", " \t", "\u{a0}", "x".repeat(101)] {
+      reply = register(ann, "mx", serial)
+      expect reply.status() == 400 and reply.text_at("field") == "serial"
+    }
+
+    expect test_db.rows("select * from drive").is_empty()
+  })
+}
+
+test "of registrations of one unit at the same time, only one succeeds" {
+  with_server(() => {
+    ann = engineer_with_sets()
+    serials = ["ab-7", "AB-7", "Ab-7 ", "aB-7\n"]
+    replies = tasks.map_index(20, i => register(ann, "mx", serials[i % 4]))
+    expect replies.count(reply => reply.status() == 201) == 1 and replies.count(is_taken) == 19
+  })
+}
+
+test "revoking a drive again doesn't cut off its unit's new drive" {
+  with_server(() => {
+    ann = engineer_with_sets()
+    old_id = register(ann, "mx", " SN 1\r\n").int_at("id")
+    revoked = revoke(ann, old_id)
+    (new_id, drive) = new_drive(ann, "mx", "sn 1")
+    expect new_id != old_id
+
+    wait(1m)
+    again = revoke(ann, old_id)
+    expect again.status() == 200 and again.body == revoked.body
+    expect drive.get("/gains").status() == 200
+  })
+}
+
+test "twins that are already stored stay in service, and are revoked together" {
+  // These steps are those of the last release that compared serials exactly.
+  steps = database.Migrations.steps[..17]
+  old_rows: Sql = """
+    insert into model values ('mx'), ('vx');
+    insert into drive (model, serial)
+    values ('mx', 'SN 1'), ('mx', 'sn 1' || chr(10)), ('mx', 'SN 2'), ('vx', 'SN 1')
+    """
+  test_db.run(main, steps, settings: admin_settings(), inserts: [old_rows], () => {
+    admin = log_in("admin")
+    for model in ["mx", "vx"] { _ = publish(admin, model) }
+    drives = [1, 2, 3, 4].map(id => with_key(ask_for_key(admin, id, "admin")))
+    expect drives.all(drive => drive.get("/gains").status() == 200)
+    before = admin.get("/models/mx/drives")
+    expect [0, 1, 2].map(i => before.text_at("items.{i}.serial")) == ["SN 1", "sn 1\n", "SN 2"]
+    expect is_taken(register(admin, "mx", "Sn 1"))
+
+    revoked = revoke(admin, 1)
+    after = admin.get("/models/mx/drives")
+    expect revoked.body == after.json_at("items.0")
+    expect after.text_at("items.1.revoked_at") == revoked.text_at("revoked_at")
+    expect after.json_at("items.2") == before.json_at("items.2")
+    expect drives.map(drive => drive.get("/gains").status()) == [401, 401, 200, 200]
+    expect test_db.rows("select id from st_key").size == 2
+  })
+}
+
 // ## Against a plain model
 
 type ModelName = mx | vx
