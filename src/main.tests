@@ -797,6 +797,131 @@ test "twins that are already stored stay in service, and are revoked together" {
   })
 }
 
+// No two of these are the same unit. Only A to Z differ between a row's two spellings.
+table LookAlike | upper: Str   | lower: Str {
+  plain         | "SN I"       | "sn i"
+  wide          | "SN  I"      | "sn  i"
+  dotless       | "SN ı"       | "sn ı"
+  padded        | "SN I\u{a0}" | "sn i\u{a0}"
+  big_accent    | "ÉZ"         | "Éz"
+  small_accent  | "éZ"         | "éz"
+}
+
+table Edge | text: Str {
+  bare     | ""
+  space    | " "
+  tab      | "\t"
+  scanned  | "\r\n"
+}
+
+data Typed { model: ModelName, unit: LookAlike, is_upper: Bool, before: Edge, after: Edge }
+
+fn Typed.trimmed(self) -> Str {
+  if @is_upper { @unit.upper } else { @unit.lower }
+}
+
+fn Typed.serial(self) -> Text { "{@before.text}{@trimmed()}{@after.text}" }
+
+// A drive as a plain model has it. It knows its unit, so it never compares serials.
+data PlainDrive { id: Int, typed: Typed, stored: Text, is_revoked: Bool = false, key: TestClient }
+
+fn PlainDrive.serves_as(self, typed: Typed) -> Bool {
+  not @is_revoked and @typed.model == typed.model and @typed.unit == typed.unit
+}
+
+// `store` adds a drive as it's typed, as the program once did, so it can make twins.
+type FleetStep = enroll(Typed) | store(Typed) | cut_off(u8)
+type FleetSteps = List<FleetStep> where it.size <= 8
+
+data PlainFleet { drives: List<PlainDrive> = [] }
+
+fn PlainFleet.add(edit self, ann: TestClient, id: Int, typed: Typed, stored: Str) {
+  @drives.push(PlainDrive { id, typed, stored, key: with_key(ask_for_key(ann, id)) })
+}
+
+// Takes the step on both the server and the model.
+fn PlainFleet.act(edit self, ann: TestClient, step: FleetStep) {
+  match step {
+    :enroll(typed) => {
+      reply = register(ann, typed.model.name, typed.serial())
+      if @drives.any(drive => drive.serves_as(typed)) {
+        expect is_taken(reply)
+      } else {
+        @add(ann, reply.int_at("id"), typed, typed.trimmed())
+      }
+    }
+    :store(typed) => {
+      if @drives.any(drive => drive.serves_as(typed) and drive.stored == typed.serial()) { return }
+      id = 100 + @drives.size
+      run_sql("insert into drive values ({id}, {typed.model.name}, {typed.serial()})")
+      @add(ann, id, typed, typed.serial())
+    }
+    :cut_off(pick) => {
+      named = @drives[pick % @drives.size]
+      expect revoke(ann, named.id).int_at("id") == named.id
+      for edit drive in @drives {
+        if not named.is_revoked and drive.serves_as(named.typed) { drive.is_revoked = true }
+      }
+    }
+  }
+}
+
+fn PlainFleet.check(self, ann: TestClient) {
+  for model in ModelName.all {
+    listed = ann.get("/models/{model.name}/drives")
+    drives = @drives.filter(drive => drive.typed.model == model).sorted_by(drive => drive.id)
+    expect listed.int_at("items.size") == drives.size
+    for i, drive in drives {
+      expect listed.text_at("items.{i}.serial") == drive.stored
+      expect (listed.json_at("items.{i}.revoked_at") != "null") == drive.is_revoked
+      expect drive.key.get("/gains").status() == if drive.is_revoked { 401 } else { 200 }
+    }
+  }
+}
+
+test "a unit is registered once, and revoking it cuts off all of its keys and no others" (
+  first: Typed,
+  steps: FleetSteps,
+  is_turkish: Bool,
+) {
+  set_time_limit(5m)
+  with_server(() => {
+    // There, lower('I') isn't 'i', and lower('É') is 'é'.
+    if is_turkish {
+      run_sql(`alter table drive alter serial type text collate "tr-x-icu"`)
+    }
+
+    ann = engineer_with_sets()
+
+    // Every run starts with twins, and comes back to their unit at the end.
+    twin = Typed { ..first, is_upper: not first.is_upper }
+    opening: List<FleetStep> = [:store(first), :store(twin)]
+    closing: List<FleetStep> = [:cut_off(0), :enroll(first), :enroll(twin)]
+    var fleet = PlainFleet {}
+    for step in opening + steps + closing {
+      fleet.act(ann, step)
+      fleet.check(ann)
+    }
+  })
+}
+
+test "any serial is stored as it's typed between its edges, or else is refused by name" (
+  middle: Text,
+  code: u8,
+  before: Edge,
+  after: Edge,
+) {
+  with_server(() => {
+    serial = "a{middle}{Char(code)}z"
+    reply = register(engineer_with_models(), "mx", "{before.text}{serial}{after.text}")
+    if serial.char_count() <= 100 and serial.char_list().all(c => Int(c) >= 32 and Int(c) != 127) {
+      expect reply.status() == 201 and reply.text_at("serial") == serial
+    } else {
+      expect reply.status() == 400 and reply.text_at("field") == "serial"
+    }
+  })
+}
+
 // ## Against a plain model
 
 type ModelName = mx | vx
