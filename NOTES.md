@@ -32,5 +32,6 @@
 - Gains and worst cases are sent as strings, and raw integers as JSON numbers. A client has to read those as 64-bit integers if a word has over 53 bits.
 - A drive's id comes from a sequence, which skips any id that an imported drive has.
 - A drive is never deleted, and keeps its id and its model. To retire or move one, revoke it.
-- A serial number has 1 to 100 characters, and is unique among its model's drives that aren't revoked. A revoked unit can be registered again, as a new drive with a new key.
+- Registering drops spaces, tabs, CRs and LFs from both ends of a serial. The rest is stored and shown as it was typed. It has to have 1 to 100 characters, and can't be blank or have a control character (U+0000 to U+001F, or U+007F).
+- A serial number is unique among its model's drives that aren't revoked. A revoked unit can be registered again, as a new drive with a new key.
 - Other programs that write to the database are trusted. README.md says what they could do.

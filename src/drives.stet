@@ -26,29 +26,37 @@ pub fn add_routes(edit router: http.Router<Text>) {
   })
 }
 
-type Serial = Text
-  where not it.is_blank() and it.char_count() <= 100, "must have 1 to 100 characters"
+// Drops what a barcode scanner or a paste adds. `trim` would drop a form feed too.
+fn trimmed(typed: Str) -> Str { typed.trim_chars(edges) }
 
-data NewDrive is Json { serial: Serial }
+const edges = ascii_set(" \t\r\n")
+
+type SizedSerial = Text
+  where not it.is_blank() and trimmed(it).char_count() <= 100, "must have 1 to 100 characters"
+
+type TypedSerial = SizedSerial
+  where trimmed(it).bytes.all(c => c >= 0x20 and c != 0x7f), "can't have a control character"
+
+data NewDrive is Json { serial: TypedSerial }
 
 data Drive is Row { id: Id<Drives>, model: Id<Models>, serial: Text, revoked_at: Moment? }
 Drive is Json { writes_null = true }
 
 fn register(engineer: Engineer, edit tx: Tx, model: Str, new: NewDrive) -> Created<Drive> {
   models.check_exists(engineer, edit tx, model)
-  drives = access.drives(engineer)
+  (drives, serial) = (access.drives(engineer), trimmed(new.serial))
 
   // The conflict may be with the id, if another program stored a drive under an id of its own
   // choosing. Each try takes the sequence's next one, so that no id is ever given out twice.
   loop {
     added = tx.execute_one<Drive>("""
-      insert into {drives} (model, serial) values ({model}, {new.serial})
+      insert into {drives} (model, serial) values ({model}, {serial})
       on conflict do nothing returning *
       """)
     if added is some(drive) { return Created(drive) }
 
     in_service = tx.one<Drive>("""
-      select * from {drives} where model = {model} and serial = {new.serial} and revoked_at is null
+      select * from {drives} where model = {model} and serial = {serial} and revoked_at is null
       """)
     if in_service is not none {
       fail error.conflict("that drive is already in service", code: "serial_taken")
