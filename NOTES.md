@@ -1,7 +1,7 @@
 # Notes
 
 ## Open questions about the spec
-- **Are `SN 1`, `sn 1` and `SN 1` with a space or a newline after it the same unit?** We compare serial numbers exactly, and within one model. So a unit can be registered twice, and revoking one entry leaves the other's key working. The alternative is to trim them and ignore case.
+- **Should a twin be cut off if its unit was revoked while serials were compared exactly?** We say no, since stored twins count as in service, and the unit may have been registered again on purpose. So its key still works, and revoking the old entry again changes nothing. To cut it off, revoke a twin that's still in service.
 
 ## Rules that must always hold
 1. No drive is given a gain set whose integrator could overflow a signed 32-bit accumulator at the declared error and step count.
@@ -13,6 +13,8 @@
 7. Only engineers publish sets, and register or revoke drives.
 8. Whoever runs the server can shut out any account, even an admin's.
 9. A drive's `key_made_by` is whoever made the key that works for it now.
+10. Registering never puts a unit in service a second time.
+11. Once a unit is revoked, none of the keys that it had gets anything, and no other unit is cut off.
 
 ## Other rules
 - Every engineer may publish for every model, and manage every drive. An admin is an engineer too.
@@ -33,5 +35,7 @@
 - A drive's id comes from a sequence, which skips any id that an imported drive has.
 - A drive is never deleted, and keeps its id and its model. To retire or move one, revoke it.
 - Registering drops spaces, tabs, CRs and LFs from both ends of a serial. The rest is stored and shown as it was typed. It has to have 1 to 100 characters, and can't be blank or have a control character (U+0000 to U+001F, or U+007F).
-- A serial number is unique among its model's drives that aren't revoked. A revoked unit can be registered again, as a new drive with a new key.
+- Registering a unit that's in service gets 409 `serial_taken`. README.md says which serials name the same unit. A revoked unit can be registered again, as a new drive with a new key.
+- Twins are drives in service that are the same unit, as an earlier release or another program may have stored. They keep their serials and their keys. Revoking one revokes them all in one step, and replies with the one that was named.
+- Revoking a drive that's already revoked changes nothing.
 - Other programs that write to the database are trusted. README.md says what they could do.

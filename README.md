@@ -60,11 +60,13 @@ The other problems are `kp_not_representable` and `ki_not_representable`. Those 
 | `GET /models/:model/gain-sets`, `…/:version` | Engineers | Lists the versions, newest first, or returns one |
 | `POST /models/:model/drives`, `GET` the same | Engineers | Registers a drive by `serial`, or lists them |
 | `POST /drives/:id/key` | Engineers | Takes your `password`, and makes a key that's shown once. The drive's last key stops working |
-| `POST /drives/:id/revoke` | Engineers | Revokes a drive for good |
+| `POST /drives/:id/revoke` | Engineers | Revokes a drive for good, along with any other that's in service as the same unit |
 | `POST /login` | Anyone | Takes a `name` and `password`, and returns a token that lasts 12 hours |
 | `POST /logout`, `POST /password` | Engineers | Ends the session, or takes `old_password` and `new_password` and returns a new token |
 | `POST /engineers`, `GET /engineers`, `POST /engineers/:id/disable` | Admins | Adds an engineer by `name` and `password`, lists them, or shuts one out |
 | `GET /healthz` | Anyone | Says that the server is up |
+
+A model has one drive in service for each unit. Two of its serials name the same unit if they're equal once spaces, tabs, CRs and LFs are dropped from both ends, ignoring the case of A to Z. All else is compared exactly, whatever the database's locale. So `SN 1` and `sn 1` are one unit, but `É1` and `é1` are two, and so are serials whose inner spaces differ.
 
 Models, versions and drives are listed in pages of up to 100. Pass a page's `next` as `?after=`.
 
@@ -99,10 +101,11 @@ Those rules stop mistakes, and not someone who sets out to break them. Whoever o
 **Only tested:**
 - The JSON around the numbers, the sentence in a rejection's `error`, and which handler each route runs. Verdicts and replies are also compared with Python's exact fractions, through the built program.
 - That the SQL reports a model's greatest version as its newest, and that registering a drive, making its key and revoking it act on the right drive and model. What every key fetches is compared with a plain model of the registry.
+- That a unit is only registered once, and that revoking it cuts off all of its keys and no others. Both are compared with a plain model. The database itself only refuses a serial that's exactly the same, so another program can store a unit twice.
 - That a drive can't tell when another model gets a set, and that a revoked drive can't tell when its own does.
 - Accounts, keys, and which signed-in callers may use each route. That includes keeping a drive's key from doing an engineer's work, and shutting out an admin.
 - Listing models, versions and drives.
-- Uploads, fetches and revocations that race, lost replies, and crashes.
+- Uploads, fetches, registrations and revocations that race, lost replies, and crashes.
 
 Losing access doesn't stop a read that's already under way:
 - A fetch can finish after its drive is revoked, but only with a set that was published before that.

@@ -9,6 +9,7 @@ import server/db { Page, Tx }
 import server/http { Created, Request, Response }
 import server/members
 import server/owned
+import server/row
 import server/row_ids { Id }
 import server/verbs { Verbs }
 import ./access { Drives, Engineer, Models }
@@ -42,25 +43,36 @@ data NewDrive is Json { serial: TypedSerial }
 data Drive is Row { id: Id<Drives>, model: Id<Models>, serial: Text, revoked_at: Moment? }
 Drive is Json { writes_null = true }
 
+// The drives that are in service as this unit. There can be several, called twins, if they were
+// stored without this test. Under "C", `lower` only changes A to Z, whatever the locale is.
+fn in_service_as(
+  engineer: Engineer,
+  model: Str,
+  serial: Str,
+) -> sql.Writable<Drives, sql.Everyone> {
+  access.drives(engineer).where("""
+    model = {model} and revoked_at is null
+    and lower(btrim(serial, ' ' || chr(9) || chr(10) || chr(13)) collate "C")
+      = {trimmed(serial).lower_ascii()}
+    """)
+}
+
+// If two registrations both find that a unit isn't in service, the database lets one commit, and
+// the other runs again.
 fn register(engineer: Engineer, edit tx: Tx, model: Str, new: NewDrive) -> Created<Drive> {
   models.check_exists(engineer, edit tx, model)
-  (drives, serial) = (access.drives(engineer), trimmed(new.serial))
+  if not tx.all<Int>("select id from {in_service_as(engineer, model, new.serial)}").is_empty() {
+    fail error.conflict("that drive is already in service", code: "serial_taken")
+  }
 
-  // The conflict may be with the id, if another program stored a drive under an id of its own
-  // choosing. Each try takes the sequence's next one, so that no id is ever given out twice.
+  // The id is taken if another program stored a drive under an id of its own choosing. Each try
+  // takes the sequence's next one, so that no id is ever given out twice.
   loop {
     added = tx.execute_one<Drive>("""
-      insert into {drives} (model, serial) values ({model}, {serial})
+      insert into {access.drives(engineer)} (model, serial) values ({model}, {trimmed(new.serial)})
       on conflict do nothing returning *
       """)
     if added is some(drive) { return Created(drive) }
-
-    in_service = tx.one<Drive>("""
-      select * from {drives} where model = {model} and serial = {serial} and revoked_at is null
-      """)
-    if in_service is not none {
-      fail error.conflict("that drive is already in service", code: "serial_taken")
-    }
   }
 }
 
@@ -74,13 +86,16 @@ fn list_drives(
   tx.page<Drive>(access.drives(engineer).where("model = {model}"), "id", paging.page())
 }
 
-// Revoking a drive again changes nothing, so it's safe to retry.
+// A drive's twins are revoked with it. Revoking it again changes nothing, even if its unit is back
+// in service, so it's safe to retry.
 fn revoke(engineer: Engineer, edit tx: Tx, id: Int) -> Drive {
-  api_keys_sql.revoke_device_keys(edit tx, "{id}")
-  error.found(tx.execute_one<Drive>("""
-    update {access.drives(engineer)} set revoked_at = coalesce(revoked_at, now())
-    where id = {id} returning *
-    """))
+  named = error.found(tx.find<Drive>(access.drives(engineer), id))
+  if named.revoked_at is not none { return named }
+
+  unit = in_service_as(engineer, named.model.value, named.serial)
+  revoked = tx.execute_all<Drive>("update {unit} set revoked_at = now() returning *")
+  for drive in revoked { api_keys_sql.revoke_device_keys(edit tx, "{drive.id.value}") }
+  row.required(revoked.first_where(drive => drive.id == named.id))
 }
 
 data Confirmation is Json { password: Password }

@@ -1074,6 +1074,29 @@ test "a key that's made while its drive is being revoked never works" {
   })
 }
 
+test "twins that are revoked at the same time don't cut off their unit's new drive" {
+  with_server(() => {
+    ann = engineer_with_sets()
+    var statuses = Set<Int>()
+    for round in 0..10 {
+      id = register(ann, "mx", "SN {round}").int_at("id")
+      twin_id = id + 100
+      run_sql("insert into drive select {twin_id}, model, lower(serial) from drive where id = {id}")
+      replies = tasks.map_index(3, i => {
+        wait(2ms * round * i)
+        if i == 1 { return register(ann, "mx", "Sn {round}") }
+        revoke(ann, if i == 0 { id } else { twin_id })
+      })
+
+      expect replies[0].text_at("revoked_at") == replies[2].text_at("revoked_at")
+      statuses.add(replies[1].status())
+      expect is_in_service("mx", "Sn {round}") == (replies[1].status() == 201)
+    }
+
+    expect statuses == Set.of([201, 409])
+  })
+}
+
 test "of two keys that are made at once, only one works" {
   with_server(() => {
     (ann, bob) = (engineer_with_models(), new_engineer("bob"))

@@ -124,6 +124,10 @@ def check_largest_inputs(token):
     expect(400, f"/models/{model}/gain-sets", token, proposal(64, 64, "9" * 65_000, "0", 1, 1))
     expect(413, f"/models/{model}/gain-sets", token, proposal(64, 64, "9" * 66_000, "0", 1, 1))
 
+    padded = " " * 32_000 + "x" * 100 + " " * 32_000
+    assert expect(201, f"/models/{model}/drives", token, {"serial": padded})["serial"] == "x" * 100
+    expect(400, f"/models/{model}/drives", token, {"serial": "x" * 65_000})
+
 
 def check_racing_uploads_and_revocation(token):
     drive, key = new_model_and_drive(token, "raced")
@@ -141,6 +145,19 @@ def check_racing_uploads_and_revocation(token):
     expect(401, "/gains", key, copy=1)
 
 
+def check_racing_registrations(token):
+    expect(201, "/models", token, {"name": "units"})
+
+    def register(n):
+        serial = ["ab-{}", "AB-{}", "Ab-{} ", "aB-{}\n"][n % 4].format(n // 20)
+        return call("/models/units/drives", token, {"serial": serial}, copy=n // 2 % 2)[0]
+
+    with ThreadPoolExecutor(20) as pool:
+        statuses = list(pool.map(register, range(1000)))
+    for first in range(0, 1000, 20):
+        assert sorted(statuses[first : first + 20]) == [201] + [409] * 19, statuses
+
+
 def main():
     settings = {**os.environ, "ADMIN_NAME": "admin", "ADMIN_PASSWORD": PASSWORD}
     servers = [
@@ -154,6 +171,7 @@ def main():
         check_verdicts(token)
         check_largest_inputs(token)
         check_racing_uploads_and_revocation(token)
+        check_racing_registrations(token)
     finally:
         for server in servers:
             server.terminate()
