@@ -68,6 +68,8 @@ The other problems are `kp_not_representable` and `ki_not_representable`. Those 
 
 A model has one drive in service for each unit. Two of its serials name the same unit if they're equal once spaces, tabs, CRs and LFs are dropped from both ends, ignoring the case of A to Z. All else is compared exactly, whatever the database's locale. So `SN 1` and `sn 1` are one unit, but `É1` and `é1` are two, and so are serials whose inner spaces differ.
 
+A drive is shown with `key_made_by`, an engineer's id, and `key_made_at`, for the key that works now. Both are null if it has no key or is revoked. Keys outlast their maker, so when an engineer leaves, look for their id in each model's drives, and replace those keys.
+
 Models, versions and drives are listed in pages of up to 100. Pass a page's `next` as `?after=`.
 
 ## What's proved and what's tested
@@ -101,10 +103,10 @@ Those rules stop mistakes, and not someone who sets out to break them. Whoever o
 **Only tested:**
 - The JSON around the numbers, the sentence in a rejection's `error`, and which handler each route runs. Verdicts and replies are also compared with Python's exact fractions, through the built program.
 - That the SQL reports a model's greatest version as its newest, and that registering a drive, making its key and revoking it act on the right drive and model. What every key fetches is compared with a plain model of the registry.
-- That a unit is only registered once, and that revoking it cuts off all of its keys and no others. Both are compared with a plain model. The database itself only refuses a serial that's exactly the same, so another program can store a unit twice.
+- Which serials are refused, that a unit in service can't be registered again, and that revoking it cuts off all of its keys and no others. The last two are compared with a plain model. The database itself only refuses a serial that's exactly the same, so another program can store a unit twice.
 - That a drive can't tell when another model gets a set, and that a revoked drive can't tell when its own does.
 - Accounts, keys, and which signed-in callers may use each route. That includes keeping a drive's key from doing an engineer's work, and shutting out an admin.
-- Listing models, versions and drives.
+- Listing models, versions and drives, and who made each drive's key.
 - Uploads, fetches, registrations and revocations that race, lost replies, and crashes.
 
 Losing access doesn't stop a read that's already under way:

@@ -9,6 +9,6 @@ limits src/main.stet
   only src/access may use server/tables
   nobody may use db.unchecked
 
-  // Only the routes that manage a drive may make or remove its key.
-  only src/drives may use api_keys_sql.device_key_rights, api_keys_sql.revoke_device_keys
+  // Only the routes that manage a drive may make, list or remove its key.
+  only src/drives may use api_keys_sql.device_key_rights, api_keys_sql.list_device_keys, api_keys_sql.revoke_device_keys
   nobody may use other opt-outs

@@ -1,5 +1,6 @@
 // Engineers register drives, give each a key, and revoke them.
 import error
+import format { Flat }
 import json { Json }
 import sql { Row }
 import server/account { Password }
@@ -18,7 +19,7 @@ import ./models
 
 pub fn add_routes(edit router: http.Router<Text>) {
   router.change("POST /models/:model/drives", register)
-  router.query("GET /models/:model/drives", list_drives)
+  router.read("GET /models/:model/drives", list_drives)
   router.change("POST /drives/:id/revoke", revoke)
 
   // A key is never stored, so a retry can't be sent the same one. It gets a new one.
@@ -43,6 +44,14 @@ data NewDrive is Json { serial: TypedSerial }
 data Drive is Row { id: Id<Drives>, model: Id<Models>, serial: Text, revoked_at: Moment? }
 Drive is Json { writes_null = true }
 
+// A drive as it's sent. It says who made the key that works for it now, if one does.
+data DriveView { drive: Flat<Drive>, key_made_by: Text?, key_made_at: Moment? }
+DriveView is Json { writes_null = true }
+
+fn Drive.view(self, key: api_keys_sql.Key?) -> DriveView {
+  DriveView { drive: Flat(self), key_made_by: key?.creator, key_made_at: key?.created_at }
+}
+
 // The drives that are in service as this unit. There can be several, called twins, if they were
 // stored without this test. Under "C", `lower` only changes A to Z, whatever the locale is.
 fn in_service_as(
@@ -59,7 +68,7 @@ fn in_service_as(
 
 // If two registrations both find that a unit isn't in service, the database lets one commit, and
 // the other runs again.
-fn register(engineer: Engineer, edit tx: Tx, model: Str, new: NewDrive) -> Created<Drive> {
+fn register(engineer: Engineer, edit tx: Tx, model: Str, new: NewDrive) -> Created<DriveView> {
   models.check_exists(engineer, edit tx, model)
   if not tx.all<Int>("select id from {in_service_as(engineer, model, new.serial)}").is_empty() {
     fail error.conflict("that drive is already in service", code: "serial_taken")
@@ -72,30 +81,36 @@ fn register(engineer: Engineer, edit tx: Tx, model: Str, new: NewDrive) -> Creat
       insert into {access.drives(engineer)} (model, serial) values ({model}, {trimmed(new.serial)})
       on conflict do nothing returning *
       """)
-    if added is some(drive) { return Created(drive) }
+    if added is some(drive) { return Created(drive.view(key: none)) }
   }
 }
 
-fn list_drives(
-  engineer: Engineer,
-  edit tx: Tx,
-  model: Str,
-  paging: owned.Wanted<100>,
-) -> Page<Drive> {
-  models.check_exists(engineer, edit tx, model)
-  tx.page<Drive>(access.drives(engineer).where("model = {model}"), "id", paging.page())
+// Keys can't be read in a transaction, so they're read after the page, and may be a moment newer.
+fn list_drives(engineer: Engineer, model: Str, paging: owned.Wanted<100>) -> Page<DriveView> {
+  page = db.snapshot(tx => {
+    models.check_exists(engineer, edit tx, model)
+    tx.page<Drive>(access.drives(engineer).where("model = {model}"), "id", paging.page())
+  })
+
+  Page { items: page.items.map(drive => drive.view(working_key(drive))), next: page.next }
+}
+
+// A revoked drive has none, even if its key was left behind.
+fn working_key(drive: Drive) -> api_keys_sql.Key? {
+  if drive.revoked_at is not none { return none }
+  api_keys_sql.list_device_keys("{drive.id.value}").last_where(key => key.active)
 }
 
 // A drive's twins are revoked with it. Revoking it again changes nothing, even if its unit is back
 // in service, so it's safe to retry.
-fn revoke(engineer: Engineer, edit tx: Tx, id: Int) -> Drive {
+fn revoke(engineer: Engineer, edit tx: Tx, id: Int) -> DriveView {
   named = error.found(tx.find<Drive>(access.drives(engineer), id))
-  if named.revoked_at is not none { return named }
+  if named.revoked_at is not none { return named.view(key: none) }
 
   unit = in_service_as(engineer, named.model.value, named.serial)
   revoked = tx.execute_all<Drive>("update {unit} set revoked_at = now() returning *")
   for drive in revoked { api_keys_sql.revoke_device_keys(edit tx, "{drive.id.value}") }
-  row.required(revoked.first_where(drive => drive.id == named.id))
+  row.required(revoked.first_where(drive => drive.id == named.id)).view(key: none)
 }
 
 data Confirmation is Json { password: Password }

@@ -630,6 +630,7 @@ test "a revoked drive gets nothing even if its key is left behind" {
     drive = new_drive(ann, "mx").1
     run_sql("update drive set revoked_at = now()")
     expect drive.get("/gains").status() == 401
+    expect shows_no_key(ann.get("/models/mx/drives"), "items.0.")
   })
 }
 
@@ -702,6 +703,48 @@ test "a drive's key outlasts the engineer who made it" {
   })
 }
 
+// `at` is where the drive is in a list, as in "items.0.".
+fn shows_no_key(reply: Reply, at: Str = "") -> Bool {
+  reply.json_at("{at}key_made_by") == "null" and reply.json_at("{at}key_made_at") == "null"
+}
+
+test "a drive shows who made the key that works for it, and nothing of the key" {
+  with_server(() => {
+    (ann, admin) = (engineer_with_sets(), log_in("admin"))
+    id = register(ann, "mx", "É1").int_at("id")
+    expect shows_no_key(admin.get("/models/mx/drives"), "items.0.")
+
+    anns_key = with_key(ask_for_key(ann, id))
+    expect disable(admin, "ann").status() == 204
+    expect anns_key.get("/gains").status() == 200
+    first = admin.get("/models/mx/drives")
+    expect first.json_at("items.0")
+      == json.object()
+        .put("id", id)
+        .put("model", "mx")
+        .put("serial", "É1")
+        .put("revoked_at", json.Tree.null)
+        .put("key_made_by", id_of(admin, "ann"))
+        .put("key_made_at", first.text_at("items.0.key_made_at"))
+        .finish()
+
+    wait(1m)
+    asked_at = Clock.now()
+    _ = ask_for_key(admin, id, "admin")
+    second = admin.get("/models/mx/drives")
+    expect second.text_at("items.0.key_made_by") == id_of(admin, "admin")
+    expect key_made_at(first) < asked_at <= key_made_at(second) <= Clock.now()
+    expect anns_key.get("/gains").status() == 401
+
+    expect shows_no_key(revoke(admin, id)) and shows_no_key(revoke(admin, id))
+    expect shows_no_key(admin.get("/models/mx/drives"), "items.0.")
+  })
+}
+
+fn key_made_at(listed: Reply) -> Moment {
+  json.decode<Moment>(listed.json_at("items.0.key_made_at"))
+}
+
 // ## One unit is one drive
 
 // Returns an engineer, who has published a set for each of mx and vx.
@@ -722,6 +765,7 @@ test "a serial is trimmed, and names the same unit whatever the case of A to Z" 
     ann = engineer_with_sets()
     first = register(ann, "mx", " SN 1\r\n")
     expect first.status() == 201 and first.text_at("serial") == "SN 1"
+    expect shows_no_key(first)
     for serial in ["sn 1", "SN 1\t"] { expect is_taken(register(ann, "mx", serial)) }
     expect register(ann, "vx", "sn 1").status() == 201
 
@@ -785,6 +829,7 @@ test "twins that are already stored stay in service, and are revoked together" {
     expect drives.all(drive => drive.get("/gains").status() == 200)
     before = admin.get("/models/mx/drives")
     expect [0, 1, 2].map(i => before.text_at("items.{i}.serial")) == ["SN 1", "sn 1\n", "SN 2"]
+    expect [0, 1, 2].all(i => before.text_at("items.{i}.key_made_by") == id_of(admin, "admin"))
     expect is_taken(register(admin, "mx", "Sn 1"))
 
     revoked = revoke(admin, 1)
@@ -925,11 +970,25 @@ test "any serial is stored as it's typed between its edges, or else is refused b
 // ## Against a plain model
 
 type ModelName = mx | vx
-type Action = upload(ModelName, i16) | add_drive(ModelName) | new_key(u8) | revoke(u8) | restart
+type Maker = ann | admin
+
+type Action =
+  | upload(ModelName, i16)
+  | add_drive(ModelName)
+  | new_key(u8, Maker)
+  | revoke(u8)
+  | restart
+
 type Actions = List<Action> where it.size <= 12
 
 // Every key that was ever made, including those that shouldn't work any more.
-data IssuedKey { client: TestClient, drive: Int, model: ModelName, works: Bool = true }
+data IssuedKey {
+  client: TestClient,
+  drive: Int,
+  model: ModelName,
+  maker: Maker,
+  works: Bool = true,
+}
 
 data PlainRegistry {
   // Each model's accepted values of ki_raw, oldest first.
@@ -940,7 +999,7 @@ data PlainRegistry {
 
 fn PlainRegistry.add_drive(edit self, ann: TestClient, model: ModelName) {
   (drive, client) = new_drive(ann, model.name, "SN {@keys.size}")
-  @keys.push(IssuedKey { client, drive, model })
+  @keys.push(IssuedKey { client, drive, model, maker: :ann })
 }
 
 fn PlainRegistry.end_keys(edit self, drive: Int) {
@@ -961,13 +1020,18 @@ fn PlainRegistry.act(edit self, ann: TestClient, action: Action) {
       if is_safe { @gains[Int(model)].push(ki_raw) }
     }
     :add_drive(model) => @add_drive(ann, model)
-    :new_key(pick) => {
+    :new_key(pick, maker) => {
       last = @keys[pick % @keys.size]
-      reply = ask_for_key(ann, last.drive)
+      reply = ask_for_key(log_in(maker.name), last.drive, maker.name)
       expect reply.status() == if @revoked.has(last.drive) { 409 } else { 201 }
       @end_keys(last.drive)
       if reply.status() == 201 {
-        @keys.push(IssuedKey { client: with_key(reply), drive: last.drive, model: last.model })
+        @keys.push(IssuedKey {
+          client: with_key(reply),
+          drive: last.drive,
+          model: last.model,
+          maker,
+        })
       }
     }
     :revoke(pick) => {
@@ -995,15 +1059,30 @@ fn PlainRegistry.check_fetch(self, key: IssuedKey) {
   }
 }
 
+// `ids` has each Maker's id.
+fn PlainRegistry.check_makers(self, listed: Reply, ids: [Text]) {
+  for i in 0..listed.int_at("items.size") {
+    drive = listed.int_at("items.{i}.id")
+    match @keys.first_where(key => key.drive == drive and key.works) {
+      some(key) => expect listed.text_at("items.{i}.key_made_by") == ids[Int(key.maker)]
+      none => expect shows_no_key(listed, "items.{i}.")
+    }
+  }
+}
+
 test "after any actions, every key gets what a plain model says" (actions: Actions) {
   set_time_limit(5m)
   with_server(() => {
     ann = engineer_with_models()
+    ids = Maker.all.map(maker => id_of(log_in("admin"), maker.name))
     var registry = PlainRegistry {}
     for model in ModelName.all { registry.add_drive(ann, model) }
     for action in actions {
       registry.act(ann, action)
       for key in registry.keys { registry.check_fetch(key) }
+      for model in ModelName.all {
+        registry.check_makers(ann.get("/models/{model.name}/drives"), ids)
+      }
     }
   })
 }
@@ -1108,7 +1187,10 @@ test "of two keys that are made at once, only one works" {
       ask_for_key(bob, id, "bob")
     })
 
-    expect made.map(reply => with_key(reply).get("/gains").status()).sorted() == [200, 401]
+    statuses = made.map(reply => with_key(reply).get("/gains").status())
+    expect statuses.sorted() == [200, 401]
+    maker = id_of(log_in("admin"), if statuses[0] == 200 { "ann" } else { "bob" })
+    expect ann.get("/models/mx/drives").text_at("items.0.key_made_by") == maker
   })
 }
 
