@@ -66,7 +66,7 @@ The other problems are `kp_not_representable` and `ki_not_representable`. Those 
 | `POST /engineers`, `GET /engineers`, `POST /engineers/:id/disable` | Admins | Adds an engineer by `name` and `password`, lists them, or shuts one out |
 | `GET /healthz` | Anyone | Says that the server is up |
 
-A model has one drive in service for each unit. Two of its serials name the same unit if they're equal once spaces, tabs, CRs and LFs are dropped from both ends, ignoring the case of A to Z. All else is compared exactly, whatever the database's locale. So `SN 1` and `sn 1` are one unit, but `É1` and `é1` are two, and so are serials whose inner spaces differ.
+A unit that's in service can't be registered again. Two serials of one model name the same unit if they're equal once spaces, tabs, CRs and LFs are dropped from both ends, ignoring the case of A to Z. All else is compared exactly, whatever the database's locale. So `SN 1` and `sn 1` are one unit, but `É1` and `é1` are two, and so are serials whose inner spaces differ.
 
 A drive is shown with `key_made_by`, an engineer's id, and `key_made_at`, for the key that works now. Both are null if it has no key or is revoked. Keys outlast their maker, so when an engineer leaves, look for their id in each model's drives, and replace those keys.
 
