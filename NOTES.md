@@ -1,20 +1,25 @@
 # Notes
 
 ## Open questions about the spec
-- **Should a twin be cut off if its unit was revoked while serials were compared exactly?** We say no, since stored twins count as in service, and the unit may have been registered again on purpose. So its key still works, and revoking the old entry again changes nothing. To cut it off, revoke a twin that's still in service.
+None.
 
 ## Rules that must always hold
 1. No drive is given a gain set whose integrator could overflow a signed 32-bit accumulator at the declared error and step count.
 2. The gains that a drive gets are exactly those that the engineer wrote. Nothing is rounded, clamped or wrapped to fit the format.
 3. A safe set is never rejected, and a rejection gives the exact worst-case value, however large it is.
-4. A published version never changes or disappears.
-5. A drive gets the newest set for its own model, and never another model's.
+4. A published version never changes or disappears. Only its stage moves on, and its release and its withdrawal are each recorded once.
+5. A drive gets the newest set for its own model, and never another model's. That's the highest version that's released, or for a bench drive, the highest that's released or a trial.
 6. A revoked drive gets nothing.
-7. Only engineers publish sets, and register or revoke drives.
+7. Only engineers publish, release or withdraw sets, and register, bench or revoke drives.
 8. Whoever runs the server can shut out any account, even an admin's.
 9. A drive's `key_made_by` is whoever made the key that works for it now.
 10. Registering never puts a unit in service a second time.
 11. Once a unit is revoked, none of the keys that it had gets anything, and no other unit is cut off.
+12. A drive that isn't on the bench is never sent a set that hasn't been released.
+13. Once a withdrawal has been answered, no fetch that starts later gets that set.
+14. A trial is never released unless a bench drive has been sent it.
+15. A drive's `fetched_version` is the last set that it was sent.
+16. Fetches at the same time don't fail each other, or an engineer's request.
 
 ## Other rules
 - Every engineer may publish for every model, and manage every drive. An admin is an engineer too.
@@ -23,8 +28,11 @@
 - Disabling an engineer leaves the sets that they published and the keys that they made, since drives in service depend on those.
 - Every reply that shows a drive has `key_made_by` and `key_made_at`, for the key that works now. Both are null if it has no key or is revoked. Nothing of the key itself is shown.
 - A model's name has 1 to 100 ASCII letters, digits, dots, dashes and underscores, and starts with a letter or digit. Two names can't differ only by case, and a path has to spell one exactly. A model is never renamed or removed.
-- Each model's versions count up from 1 with no gaps. A gap that another program left before the database refused them stays, and counting goes on from the greatest version. To go back to older gains, publish them again as a new version.
+- Each model's versions count up from 1 with no gaps. A gap that another program left before the database refused them stays, and counting goes on from the greatest version. To go back to older gains, withdraw the later versions, or publish those gains again as a new one.
 - The version number says which set is newer. For uploads at the same moment, `published_at` can be slightly out of order.
+- Releasing a version whose stage is already `released` gets 200, even if a higher one is released too, or no bench drive was ever sent it.
+- An upload whose `trial` is null gets 400, so that a script's missing value doesn't release a set to every drive.
+- A withdrawal's reason is stored as it was typed. It can't have U+0000, which Postgres can't store.
 - The bound is on the integer that the drive stores, which is the integral gain times 2^fraction_bits. Firmware that shifts each product down before adding it has more room than the registry allows.
 - A gain may be negative, and is bounded by its magnitude. So a product of exactly -2^31 is rejected.
 - A largest error or a step count of 0 is refused.
@@ -37,5 +45,7 @@
 - Registering drops spaces, tabs, CRs and LFs from both ends of a serial. The rest is stored and shown as it was typed. It has to have 1 to 100 characters, and can't be blank or have a control character (U+0000 to U+001F, or U+007F).
 - Registering a unit that's in service gets 409 `serial_taken`. README.md says which serials name the same unit. A revoked unit can be registered again, as a new drive with a new key.
 - Twins are drives in service that are the same unit, as an earlier release or another program may have stored. They keep their serials and their keys. Revoking one revokes them all in one step, and replies with the one that was named.
-- Revoking a drive that's already revoked changes nothing.
+- Revoking a drive that's already revoked changes nothing. So a twin isn't cut off if its unit was revoked while serials were compared exactly, since the unit may have been registered again on purpose. To cut it off, revoke a twin that's still in service.
+- Each twin has its own `bench` and its own last fetch. A revoked drive keeps the `bench` that it had, and its unit's new drive starts off the bench, with no fetch.
+- A set counts as sent once its fetch is recorded, which is just before the reply goes out. `HEAD /gains` sends no set, so it records nothing.
 - Other programs that write to the database are trusted. README.md says what they could do.
