@@ -85,7 +85,7 @@ pub fn admit_drive(caller: SignedIn<Text>) -> Drive {
   id = api_keys_sql.device_of(caller).to_int() else panic("a key's device is a drive's id")
   found = db.one<DriveRow>("""
     select id, model, revoked_at,
-      (select max(version) from {GainSets.rows()} where gain_set.model = drive.model) as newest_version
+      (select max(version) from {sendable()} where gain_set.model = drive.model) as newest_version
     from {Drives.rows()} where id = {id}
     """)
 
@@ -103,5 +103,11 @@ fn revoked() -> error.Error { error.new(401, "this drive is revoked") }
 
 // This is all that a drive can reach.
 pub fn own_gain_sets(drive: Drive) -> sql.Rows<GainSets> {
-  GainSets.rows().where("model = {drive.model}").read_only()
+  sendable().where("model = {drive.model}")
+}
+
+fn sendable() -> sql.Rows<GainSets> {
+  GainSets.rows()
+    .where("withdrawn_at is null and (not is_trial or released_at is not null)")
+    .read_only()
 }

@@ -97,5 +97,31 @@ pub Migrations is db.Schema {
         where revoked_at is null
         """,
     ),
+    // An older build would send trials and withdrawn sets to every drive, so it mustn't start.
+    db.step(
+      "add_gain_set_stages",
+      """
+        alter table gain_set
+          add column is_trial boolean not null default false,
+          add column released_by text references st_member,
+          add column released_at timestamptz,
+          add column withdrawn_by text references st_member,
+          add column withdrawn_at timestamptz,
+          add column withdrawn_reason text,
+          add constraint release_is_whole check (
+            num_nonnulls(released_by, released_at) = 0
+              or is_trial and num_nulls(released_by, released_at) = 0),
+          add constraint withdrawal_is_whole check (
+            num_nulls(withdrawn_by, withdrawn_at, withdrawn_reason) in (0, 3))
+        """,
+    ).block_rollback(),
+    // It's for `access.sendable`, so that a fetch doesn't slow down as trials pile up.
+    db.step(
+      "index_released_gain_set",
+      """
+        create index concurrently if not exists released_gain_set on gain_set (model, version)
+        where withdrawn_at is null and (not is_trial or released_at is not null)
+        """,
+    ),
   ]
 }

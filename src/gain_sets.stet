@@ -1,5 +1,6 @@
 // The routes for publishing gain sets, and for reading them back.
 import error
+import format { Flat }
 import json { Json }
 import sql { Row }
 import server/db { Page, Tx }
@@ -13,6 +14,7 @@ import ./exact { Exact }
 import ./fixed_point { Format }
 import ./models
 import ./rejections { Explanation }
+import ./stages { History, Stage }
 import ./tuning { GainSet, Proposal }
 
 pub fn add_routes(edit router: http.Router<Text>) {
@@ -28,9 +30,10 @@ data Version is Row {
   set: GainSet,
   published_by: Text,
   published_at: Moment,
+  history: History,
 }
 
-// A version as it's sent. A drive can load the raw integers as they are.
+// A version as it's sent to a drive, which can load the raw integers as they are.
 data Published is Json {
   model: Id<Models>,
   version: Int,
@@ -79,9 +82,38 @@ fn Version.view(self) -> Published {
   }
 }
 
+// A version as it's shown to an engineer.
+data Staged {
+  published: Flat<Published>,
+  stage: Stage,
+  released_by: Text?,
+  released_at: Moment?,
+  withdrawn_by: Text?,
+  withdrawn_at: Moment?,
+  withdrawn_reason: Text?,
+}
+
+Staged is Json { writes_null = true }
+
+fn Version.staged(self) -> Staged {
+  claim result.published.value.shows(self) and result.stage == @history.stage()
+
+  Staged {
+    published: Flat(@view()),
+    stage: @history.stage(),
+    released_by: if @history.is_trial { @history.released_by } else { @published_by },
+    released_at: if @history.is_trial { @history.released_at } else { @published_at },
+    withdrawn_by: @history.withdrawn_by,
+    withdrawn_at: @history.withdrawn_at,
+    withdrawn_reason: @history.withdrawn_reason,
+  }
+}
+
 // ## Publishing
 
-type Outcome = published(Published) | rejected(Explanation)
+data Upload is Json { proposal: Flat<Proposal>, trial: Bool = false }
+
+type Outcome = published(Staged) | rejected(Explanation)
 
 Outcome is http.Reply {
   fn respond(take self) -> Response {
@@ -97,39 +129,57 @@ Outcome is http.Reply {
   }
 }
 
-fn publish(engineer: Engineer, edit tx: Tx, model: Str, proposal: Proposal) -> Outcome {
+fn publish(engineer: Engineer, edit tx: Tx, model: Str, upload: Upload) -> Outcome {
   // What's saved is the set that this upload was accepted as, under the model that it was sent to.
-  claim before add_version(_, _, saved_model, set) {
-    saved_model == model and set.is_exactly(proposal)
+  claim before add_version(_, _, saved_model, set, _) {
+    saved_model == model and set.is_exactly(upload.proposal.value)
   }
 
   claim before db.Tx.insert<GainSets, sql.Everyone, NewVersion>(_, _, new) {
-    new.model == model and new.set.is_exactly(proposal) and new.published_by == engineer.id
+    new.model == model
+      and new.set.is_exactly(upload.proposal.value)
+      and new.published_by == engineer.id
+      and new.is_trial == upload.trial
   }
 
   // The reply shows the row that was saved, or else says what's wrong and saves nothing.
   claim if succeeds and result is :published(sent) {
     any add_version returned saved {
-      sent.shows(saved) and saved.model.value == model and saved.set.is_exactly(proposal)
+      sent.published.value.shows(saved)
+        and saved.model.value == model
+        and saved.set.is_exactly(upload.proposal.value)
     }
   }
 
   claim if succeeds and result is :rejected(explanation) {
-    explanation.is_right_for(proposal) and add_version never called
+    explanation.is_right_for(upload.proposal.value) and add_version never called
   }
 
+  proposal = upload.proposal.value
   models.check_exists(engineer, edit tx, model)
   match tuning.judge(proposal) {
-    :accepted(set) => :published(add_version(engineer, edit tx, model, set).view())
+    :accepted(set) => :published(add_version(engineer, edit tx, model, set, upload.trial).staged())
     :rejected(rejection) => :rejected(rejections.explain(proposal, rejection))
   }
 }
 
-data NewVersion is Row { model: Text, version: Int, set: GainSet, published_by: Text }
+data NewVersion is Row {
+  model: Text,
+  version: Int,
+  set: GainSet,
+  published_by: Text,
+  is_trial: Bool,
+}
 
 // If two uploads read the same last version, the database lets one commit, and the other runs
 // again.
-fn add_version(engineer: Engineer, edit tx: Tx, model: Str, set: GainSet) -> Version {
+fn add_version(
+  engineer: Engineer,
+  edit tx: Tx,
+  model: Str,
+  set: GainSet,
+  is_trial: Bool,
+) -> Version {
   claim if succeeds { result.model.value == model and result.set == set }
 
   // The result is the row that the database gave back, and not a copy of what it was given.
@@ -141,7 +191,7 @@ fn add_version(engineer: Engineer, edit tx: Tx, model: Str, set: GainSet) -> Ver
   last =
     row.required(tx.one<Int>("select coalesce(max(version), 0) from {sets} where model = {model}"))
   version = last + 1
-  tx.insert(sets, NewVersion { model, version, set, published_by: engineer.id })
+  tx.insert(sets, NewVersion { model, version, set, published_by: engineer.id, is_trial })
 
   // No proof can see what a column, a default or a trigger does to a value, and a version can't be
   // mended later. So it's read back before the commit, in the same round trip as the insert.
@@ -162,17 +212,19 @@ fn list_versions(
   edit tx: Tx,
   model: Str,
   paging: owned.Wanted<100>,
-) -> Page<Published> {
+) -> Page<Staged> {
   models.check_exists(engineer, edit tx, model)
   sets = access.gain_sets(engineer).where("model = {model}")
   page = tx.page<Version>(sets, "version desc", paging.page())
-  Page { items: page.items.map(version => version.view()), next: page.next }
+  Page { items: page.items.map(version => version.staged()), next: page.next }
 }
 
-fn show_version(engineer: Engineer, model: Str, version: Int) -> Published {
-  claim if succeeds { result.model.value == model and result.version == version }
+fn show_version(engineer: Engineer, model: Str, version: Int) -> Staged {
+  claim if succeeds {
+    result.published.value.model.value == model and result.published.value.version == version
+  }
 
-  error.found(read_version(access.gain_sets(engineer).read_only(), model, version))
+  error.found(read_version(access.gain_sets(engineer).read_only(), model, version)).staged()
 }
 
 fn newest_version(caller: SignedIn<Text>) -> Published {
@@ -192,15 +244,15 @@ fn newest_version(caller: SignedIn<Text>) -> Published {
 
   drive = access.admit_drive(caller)
   newest = drive.newest_version else fail error.not_found("this drive's model has no gain set yet")
-  row.required(read_version(access.own_gain_sets(drive), drive.model, newest))
+  row.required(read_version(access.own_gain_sets(drive), drive.model, newest)).view()
 }
 
 // A proof can't see which rows a statement picks, so the row is tested here.
-fn read_version(sets: sql.Rows<GainSets>, model: Str, version: Int) -> Published? {
+fn read_version(sets: sql.Rows<GainSets>, model: Str, version: Int) -> Version? {
   stored = try db.one<Version>("select * from {sets} where model = {model} and version = {version}")
   if stored.model.value != model or stored.version != version {
     fail error.other("the database returned another version than was asked for")
   }
 
-  stored.view()
+  stored
 }

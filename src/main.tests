@@ -515,6 +515,16 @@ fn new_drive(ann: TestClient, model: Str, serial: Str = "SN 1") -> (Int, TestCli
   (id, with_key(ask_for_key(ann, id)))
 }
 
+const fields_for_drives: [Str] = [
+  "model", "version", "format", "kp", "ki", "kp_raw", "ki_raw", "max_error", "steps",
+  "published_by", "published_at",
+]
+
+// The whole body that a drive gets for the version that an engineer was shown.
+fn as_fetched(shown: Reply) -> Text {
+  "\{{fields_for_drives.map(name => "\"{name}\":{shown.json_at(name)}").join(",")}}"
+}
+
 test "a drive gets the newest set for its own model, and no other" {
   with_server(() => {
     ann = engineer_with_models()
@@ -525,12 +535,12 @@ test "a drive gets the newest set for its own model, and no other" {
     // This goes past 9, in case versions were ever ordered as text.
     for steps in 1..=11 {
       newest = publish(ann, "mx", proposal(steps: steps))
-      expect mx.get("/gains").body == newest.body
+      expect mx.get("/gains").body == as_fetched(newest)
     }
 
     expect publish(ann, "mx", proposal(steps: 64)).status() == 422
     expect mx.get("/gains").int_at("version") == 11
-    expect vx.get("/gains?model=mx").body == for_vx.body
+    expect vx.get("/gains?model=mx").body == as_fetched(for_vx)
     expect vx.get("/gains").header("cache-control").contains("no-store")
   })
 }
@@ -675,7 +685,7 @@ test "a drive's id can't be freed, and so its key can't pass to another row" {
     )
 
     expect test_db.rows("select * from drive order by id") == before
-    expect drive.get("/gains").body == for_mx.body
+    expect drive.get("/gains").body == as_fetched(for_mx)
   })
 }
 
@@ -688,7 +698,7 @@ test "no table of the registry's can be truncated" {
     expect run_sql("truncate gain_set") fails _
     expect run_sql("truncate drive") fails _
     expect run_sql("truncate model cascade") fails _
-    expect drive.get("/gains").body == first.body
+    expect drive.get("/gains").body == as_fetched(first)
   })
 }
 
@@ -967,6 +977,67 @@ test "any serial is stored as it's typed between its edges, or else is refused b
   })
 }
 
+// ## Stages
+
+// The body of an upload with `trial`, whose value is JSON.
+fn with_trial(trial: Str, body: Str = proposal()) -> Text { "\{\"trial\":{trial},{body[1..]}" }
+
+fn publish_trial(engineer: TestClient, model: Str) -> Reply {
+  publish(engineer, model, with_trial("true"))
+}
+
+fn are_null(reply: Reply, fields: [Str]) -> Bool {
+  fields.all(field => reply.json_at(field) == "null")
+}
+
+const release_fields: [Str] = ["released_by", "released_at"]
+const withdrawal_fields: [Str] = ["withdrawn_by", "withdrawn_at", "withdrawn_reason"]
+
+fn is_released_at_once(shown: Reply) -> Bool {
+  shown.text_at("stage") == "released"
+    and shown.text_at("released_by") == shown.text_at("published_by")
+    and shown.text_at("released_at") == shown.text_at("published_at")
+    and are_null(shown, withdrawal_fields)
+}
+
+fn is_bad(reply: Reply, field: Str) -> Bool {
+  reply.status() == 400 and reply.text_at("field") == field
+}
+
+test "an upload is released at once, unless it's a trial, which a drive isn't sent" {
+  with_server(() => {
+    ann = engineer_with_models()
+    drive = new_drive(ann, "mx").1
+    trial = publish_trial(ann, "mx")
+    expect trial.status() == 201 and trial.text_at("stage") == "trial"
+    expect are_null(trial, release_fields) and are_null(trial, withdrawal_fields)
+    expect drive.get("/gains").status() == 404
+
+    released = publish(ann, "mx", with_trial("false"))
+    expect is_released_at_once(released) and released.int_at("version") == 2
+    expect publish_trial(ann, "mx").int_at("version") == 3
+    expect drive.get("/gains").body == as_fetched(released)
+
+    expect ann.get("/models/mx/gain-sets/1").body == trial.body
+    listed = ann.get("/models/mx/gain-sets")
+    expect listed.json_at("items.1") == released.body and listed.json_at("items.2") == trial.body
+  })
+}
+
+test "a trial that's malformed or misspelled isn't taken for a release" {
+  with_server(() => {
+    ann = engineer_with_models()
+    for trial in [`"yes"`, `"true"`, "1", "null"] {
+      expect is_bad(publish(ann, "mx", with_trial(trial)), "trial")
+    }
+
+    expect is_bad(publish(ann, "mx", with_trial("true").replace("trial", "trail")), "trail")
+    expect is_bad(publish(ann, "mx", with_trial("true").replace(`,"steps":63`, "")), "steps")
+    expect publish(ann, "mx", with_trial("true", proposal(steps: 64))).status() == 422
+    expect test_db.rows("select * from gain_set").is_empty()
+  })
+}
+
 // ## Against a plain model
 
 type ModelName = mx | vx
@@ -1205,7 +1276,7 @@ test "whatever fails, a publication or a revocation that was acknowledged holds"
       (publish(ann, "mx", proposal(kp: "0.75")), ann.post("/drives/{id}/revoke", ""))
     })
 
-    if second.end is :status(201) { expect other.get("/gains").body == second.body }
+    if second.end is :status(201) { expect other.get("/gains").body == as_fetched(second) }
     if revocation.end is :status(200) { expect revoked.get("/gains").status() == 401 }
     expect ann.get("/models/mx/gain-sets/1").body == first.body
   })

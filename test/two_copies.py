@@ -14,6 +14,7 @@ from fractions import Fraction
 PORTS = [int(os.environ["PORT"]) + n for n in range(2)]
 PASSWORD = "a password for this script"
 MAX_COUNT = 2**32 - 1
+FIELDS_FOR_DRIVES = "model version format kp ki kp_raw ki_raw max_error steps published_by published_at".split()
 
 
 def call(path, token=None, body=None, copy=0):
@@ -51,6 +52,10 @@ def new_model_and_drive(token, model):
     expect(201, "/models", token, {"name": model})
     drive = expect(201, f"/models/{model}/drives", token, {"serial": "\U0001f50c" * 100})["id"]
     return drive, expect(201, f"/drives/{drive}/key", token, {"password": PASSWORD})["key"]
+
+
+def as_fetched(shown):
+    return {name: shown[name] for name in FIELDS_FOR_DRIVES}
 
 
 def proposal(word_bits, fraction_bits, kp, ki, max_error, steps):
@@ -100,7 +105,7 @@ def check_upload(token, model, key, sent):
             assert got == sides, (sent, reply)
         return False
 
-    assert expect(200, "/gains", key, copy=1) == reply
+    assert expect(200, "/gains", key, copy=1) == as_fetched(reply)
     for name in raw:
         assert reply[f"{name}_raw"] == raw[name] == Fraction(reply[name]) * scale, (sent, reply)
     for name in ("format", "max_error", "steps"):
@@ -139,7 +144,7 @@ def check_racing_uploads_and_revocation(token):
     with ThreadPoolExecutor(8) as pool:
         published = sorted(pool.map(upload, range(200)), key=lambda reply: reply["version"])
     assert [reply["version"] for reply in published] == list(range(1, 201))
-    assert expect(200, "/gains", key, copy=1) == published[-1]
+    assert expect(200, "/gains", key, copy=1) == as_fetched(published[-1])
 
     expect(200, f"/drives/{drive}/revoke", token, {}, copy=0)
     expect(401, "/gains", key, copy=1)

@@ -1,0 +1,23 @@
+// A version's stage says which drives may be sent it.
+import json { Json }
+import sql { Row }
+
+pub type Stage = trial | released | withdrawn
+
+// What has happened to a version. One that isn't a trial was released by being published, and has
+// no release of its own here. That's also how an older build's versions are stored.
+pub data History is Row {
+  is_trial: Bool,
+  released_by: Text?,
+  released_at: Moment?,
+  withdrawn_by: Text?,
+  withdrawn_at: Moment?,
+  withdrawn_reason: Text?,
+}
+
+pub Stage is Json
+
+pub fn History.stage(self) -> Stage {
+  if @withdrawn_at is not none { return :withdrawn }
+  if @is_trial and @released_at is none { :trial } else { :released }
+}
