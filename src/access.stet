@@ -59,9 +59,9 @@ pub fn drives(_: Engineer) -> sql.Writable<Drives, sql.Everyone> { Drives.rows()
 // ## What a drive may reach
 
 // A drive that isn't revoked. Only `admit_drive` makes one, from the caller's own row.
-pub type Drive { pub readonly id: Int, pub readonly model: Text, pub readonly newest_version: Int? }
+pub type Drive { pub readonly id: Int, pub readonly model: Text }
 
-data DriveRow is Row { id: Int, model: Text, newest_version: Int?, revoked_at: Moment? }
+data DriveRow is Row { id: Int, model: Text, revoked_at: Moment? }
 
 // Fails with 401 for a revoked drive, or a caller who isn't a drive.
 pub fn admit_drive(caller: SignedIn<Text>) -> Drive {
@@ -75,19 +75,12 @@ pub fn admit_drive(caller: SignedIn<Text>) -> Drive {
   // Its row was read for this request, and wasn't revoked.
   claim if succeeds {
     any db.one<DriveRow>(_) returned some(row) {
-      row.id == result.id
-        and row.revoked_at is none
-        and row.model == result.model
-        and row.newest_version == result.newest_version
+      row.id == result.id and row.revoked_at is none and row.model == result.model
     }
   }
 
   id = api_keys_sql.device_of(caller).to_int() else panic("a key's device is a drive's id")
-  found = db.one<DriveRow>("""
-    select id, model, revoked_at,
-      (select max(version) from {sendable()} where gain_set.model = drive.model) as newest_version
-    from {Drives.rows()} where id = {id}
-    """)
+  found = db.one<DriveRow>("select id, model, revoked_at from {Drives.rows()} where id = {id}")
 
   // Revoking a drive removes its key. Its row is checked too, so that no stray key outlasts that.
   row = found else fail revoked()
@@ -96,7 +89,7 @@ pub fn admit_drive(caller: SignedIn<Text>) -> Drive {
   }
 
   if row.revoked_at is not none { fail revoked() }
-  Drive { id, model: row.model, newest_version: row.newest_version }
+  Drive { id, model: row.model }
 }
 
 fn revoked() -> error.Error { error.new(401, "this drive is revoked") }

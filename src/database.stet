@@ -123,5 +123,25 @@ pub Migrations is db.Schema {
         where withdrawn_at is null and (not is_trial or released_at is not null)
         """,
     ),
+    db_rules.on_update(
+      "gain_set_never_changes_but_for_its_stage",
+      "gain_set",
+      """
+        (new.model, new.version, new.word_bits, new.fraction_bits, new.kp_raw, new.ki_raw,
+          new.max_error, new.steps, new.published_by, new.published_at, new.is_trial)
+        = (old.model, old.version, old.word_bits, old.fraction_bits, old.kp_raw, old.ki_raw,
+          old.max_error, old.steps, old.published_by, old.published_at, old.is_trial)
+        """,
+    ),
+    db_rules.on_update(
+      "release_is_final",
+      "gain_set",
+      """
+        old.released_at is null
+          or new.released_at = old.released_at and new.released_by = old.released_by
+        """,
+    ),
+    db_rules.on_update("withdrawal_is_final", "gain_set", "old.withdrawn_at is null"),
+    db_rules.drop("gain_set_never_changes"),
   ]
 }

@@ -19,6 +19,7 @@ import ./tuning { GainSet, Proposal }
 
 pub fn add_routes(edit router: http.Router<Text>) {
   router.change("POST /models/:model/gain-sets", publish)
+  router.change("POST /models/:model/gain-sets/:version/withdraw", withdraw)
   router.query("GET /models/:model/gain-sets", list_versions)
   router.read("GET /models/:model/gain-sets/:version", show_version)
   router.with(access.for_drives, group => group.read("GET /gains", newest_version))
@@ -205,6 +206,35 @@ fn add_version(
   saved
 }
 
+// ## Changing a stage
+
+type SizedReason = Text
+  where not it.is_blank() and it.char_count() <= 500, "must have 1 to 500 characters"
+
+// Postgres can't store that character.
+type Reason = SizedReason where not it.bytes.has(0), "can't have the character U+0000"
+
+data Withdrawal is Json { reason: Reason }
+
+fn withdraw(
+  engineer: Engineer,
+  edit tx: Tx,
+  model: Str,
+  version: Int,
+  given: Withdrawal,
+) -> Staged {
+  named = access.gain_sets(engineer).where("model = {model} and version = {version}")
+  stored = error.found(tx.one<Version>("select * from {named}"))
+  if stored.history.stage() == :withdrawn { return stored.staged() }
+
+  withdrawn = tx.execute_one<Version>("""
+    update {named}
+    set withdrawn_by = {engineer.id}, withdrawn_at = now(), withdrawn_reason = {given.reason}
+    returning *
+    """)
+  row.required(withdrawn).staged()
+}
+
 // ## Reading
 
 fn list_versions(
@@ -224,35 +254,44 @@ fn show_version(engineer: Engineer, model: Str, version: Int) -> Staged {
     result.published.value.model.value == model and result.published.value.version == version
   }
 
-  error.found(read_version(access.gain_sets(engineer).read_only(), model, version)).staged()
-}
+  sets = access.gain_sets(engineer)
+  stored = error.found(
+    db.one<Version>("select * from {sets} where model = {model} and version = {version}")
+  )
 
-fn newest_version(caller: SignedIn<Text>) -> Published {
-  // A set is only sent to a drive that's in service, and it's the newest for that drive's model.
-  // - That the database reports the greatest version as the newest is only tested.
-  claim if succeeds {
-    any access.admit_drive(asked) returned drive {
-      asked.id == caller.id
-        and result.model.value == drive.model
-        and result.version == drive.newest_version
-    }
-  }
-
-  claim if succeeds {
-    any db.one<Version>(_) returned some(stored) { result.shows(stored) }
-  }
-
-  drive = access.admit_drive(caller)
-  newest = drive.newest_version else fail error.not_found("this drive's model has no gain set yet")
-  row.required(read_version(access.own_gain_sets(drive), drive.model, newest)).view()
-}
-
-// A proof can't see which rows a statement picks, so the row is tested here.
-fn read_version(sets: sql.Rows<GainSets>, model: Str, version: Int) -> Version? {
-  stored = try db.one<Version>("select * from {sets} where model = {model} and version = {version}")
+  // A proof can't see which rows a statement picks, so the row is tested here.
   if stored.model.value != model or stored.version != version {
     fail error.other("the database returned another version than was asked for")
   }
 
-  stored
+  stored.staged()
+}
+
+fn newest_version(caller: SignedIn<Text>) -> Published {
+  // A set is only sent to a drive that's in service, and it's a released one for that drive's
+  // model.
+  // - That the database returns the highest of those is only tested.
+  claim if succeeds {
+    any access.admit_drive(asked) returned drive {
+      asked.id == caller.id and result.model.value == drive.model
+    }
+  }
+
+  claim if succeeds {
+    any db.one<Version>(_) returned some(stored) {
+      result.shows(stored) and stored.history.stage() == :released
+    }
+  }
+
+  drive = access.admit_drive(caller)
+  stored = db.one<Version>(
+    "select * from {access.own_gain_sets(drive)} order by version desc limit 1"
+  ) else fail error.not_found("this drive's model has no gain set yet")
+
+  // A proof can't see which rows a statement picks, so the row is tested here.
+  if stored.model.value != drive.model or stored.history.stage() != :released {
+    fail error.other("the database returned a version that isn't for this drive")
+  }
+
+  stored.view()
 }

@@ -1038,6 +1038,90 @@ test "a trial that's malformed or misspelled isn't taken for a release" {
   })
 }
 
+fn withdraw(engineer: TestClient, model: Str, version: Int, reason: Str = "rings") -> Reply {
+  body = json.object().put("reason", reason).finish()
+  engineer.post("/models/{model}/gain-sets/{version}/withdraw", body)
+}
+
+test "a withdrawal is for good, and drives go back to the set before it, or to none" {
+  with_server(() => {
+    (ann, admin) = (engineer_with_sets(), log_in("admin"))
+    (mx, vx) = (new_drive(ann, "mx").1, new_drive(ann, "vx").1)
+    second = publish(ann, "mx", proposal(kp: "0.625"))
+    wait(1m)
+
+    withdrawn = withdraw(admin, "mx", 2, " too high\n")
+    expect withdrawn.status() == 200 and withdrawn.text_at("stage") == "withdrawn"
+    expect withdrawn.text_at("withdrawn_by") == id_of(admin, "admin")
+    expect withdrawn.text_at("withdrawn_reason") == " too high\n"
+    expect withdrawn.text_at("withdrawn_at") > second.text_at("published_at")
+    expect release_fields.all(field => withdrawn.text_at(field) == second.text_at(field))
+    expect as_fetched(withdrawn) == as_fetched(second)
+    expect mx.get("/gains").int_at("version") == 1
+
+    wait(1m)
+    expect withdraw(ann, "mx", 2).body == withdrawn.body
+    expect ann.get("/models/mx/gain-sets").json_at("items.0") == withdrawn.body
+    expect withdraw(ann, "vx", 2).status() == 404 and withdraw(ann, "zx", 1).status() == 404
+
+    expect withdraw(ann, "mx", 1).status() == 200
+    expect mx.get("/gains").status() == 404 and vx.get("/gains").status() == 200
+    expect publish_trial(ann, "mx").int_at("version") == 3
+    expect are_null(withdraw(ann, "mx", 3), release_fields)
+  })
+}
+
+test "a reason has 1 to 500 characters, and isn't blank" {
+  with_server(() => {
+    ann = engineer_with_sets()
+    for reason in ["", " ", "\u{a0}\n", "a\u{0}", "x".repeat(501)] {
+      expect is_bad(withdraw(ann, "mx", 1, reason), "reason")
+    }
+
+    for body in [`{}`, `{"reason":null}`, `{"reason":7}`] {
+      expect is_bad(ann.post("/models/mx/gain-sets/1/withdraw", body), "reason")
+    }
+
+    expect is_released_at_once(ann.get("/models/mx/gain-sets/1"))
+    for (model, reason) in [("mx", "\u{1f50c}".repeat(500)), ("vx", "x".repeat(1))] {
+      expect withdraw(ann, model, 1, reason).text_at("withdrawn_reason") == reason
+    }
+  })
+}
+
+test "the database lets a version be withdrawn once, and keeps the rest of it" {
+  with_server(() => {
+    ann = engineer_with_models()
+    _ = publish_trial(ann, "mx")
+    changes: List<sql.Statement> = [
+      "update gain_set set is_trial = false",
+      "update gain_set set model = 'vx'",
+      "update gain_set set version = 2",
+      "update gain_set set word_bits = 17",
+      "update gain_set set fraction_bits = 14",
+      "update gain_set set kp_raw = 1",
+      "update gain_set set ki_raw = 1",
+      "update gain_set set max_error = 1",
+      "update gain_set set steps = 1",
+      "update gain_set set published_by = (select id from st_member where name = 'admin')",
+      "update gain_set set published_at = published_at + interval '1 microsecond'",
+    ]
+    for change in changes {
+      expect breaks("gain_set_never_changes_but_for_its_stage", change)
+    }
+
+    expect breaks("withdrawal_is_whole", "update gain_set set withdrawn_at = now()")
+
+    withdrawn = withdraw(ann, "mx", 1)
+    expect breaks("withdrawal_is_final", "update gain_set set withdrawn_reason = 'another'")
+    expect breaks(
+      "withdrawal_is_final",
+      "update gain_set set withdrawn_by = null, withdrawn_at = null, withdrawn_reason = null",
+    )
+    expect ann.get("/models/mx/gain-sets/1").body == withdrawn.body
+  })
+}
+
 // ## Against a plain model
 
 type ModelName = mx | vx
@@ -1196,6 +1280,25 @@ test "a drive that fetches during uploads gets whole sets, and never goes back" 
     expect fetched.all(((version, steps)) => version == steps) and fetched.is_sorted()
     expect fetched.first() != fetched.last()
     expect drive.get("/gains").int_at("version") == 13
+  })
+}
+
+test "a fetch during withdrawals gets a set, and never one whose withdrawal was answered before it" {
+  with_server(() => {
+    ann = engineer_with_models()
+    for _ in 0..21 { _ = publish(ann, "mx") }
+    drive = new_drive(ann, "mx").1
+    for version in reverse 2..=21 {
+      replies = tasks.map_index(2, i => {
+        if i == 0 { return withdraw(ann, "mx", version) }
+        wait(500us * version)
+        drive.get("/gains")
+      })
+
+      expect replies[0].status() == 200
+      expect version - 1 <= replies[1].int_at("version") <= version
+      expect drive.get("/gains").int_at("version") == version - 1
+    }
   })
 }
 
