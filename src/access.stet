@@ -5,7 +5,7 @@ import error
 import sql { Row }
 import server/api_keys_sql
 import server/auth
-import server/db
+import server/db { Tx }
 import server/http { SignedIn, Staff }
 import server/members_sql
 import server/row_ids
@@ -56,31 +56,51 @@ pub fn models(_: Engineer) -> sql.Writable<Models, sql.Everyone> { Models.rows()
 pub fn gain_sets(_: Engineer) -> sql.Writable<GainSets, sql.Everyone> { GainSets.rows() }
 pub fn drives(_: Engineer) -> sql.Writable<Drives, sql.Everyone> { Drives.rows() }
 
+// The highest of these is what such a drive is due.
+pub fn sendable_sets(_: Engineer, model: Str, is_on_bench: Bool) -> sql.Rows<GainSets> {
+  sendable(model, is_on_bench)
+}
+
 // ## What a drive may reach
 
-// A drive that isn't revoked. Only `admit_drive` makes one, from the caller's own row.
-pub type Drive { pub readonly id: Int, pub readonly model: Text }
+// Says which drive a caller's key was made for.
+pub type KeyHolder { pub readonly drive_id: Int }
 
-data DriveRow is Row { id: Int, model: Text, revoked_at: Moment? }
-
-// Fails with 401 for a revoked drive, or a caller who isn't a drive.
-pub fn admit_drive(caller: SignedIn<Text>) -> Drive {
-  // It's the drive that the caller's key was made for.
+// Fails with 401 for a caller who isn't a drive. A key can't be read in a transaction.
+pub fn key_holder(caller: SignedIn<Text>) -> KeyHolder {
   claim if succeeds {
     any api_keys_sql.device_of(asked) returned device {
-      asked.id == caller.id and parsed_int(device) == result.id
-    }
-  }
-
-  // Its row was read for this request, and wasn't revoked.
-  claim if succeeds {
-    any db.one<DriveRow>(_) returned some(row) {
-      row.id == result.id and row.revoked_at is none and row.model == result.model
+      asked.id == caller.id and parsed_int(device) == result.drive_id
     }
   }
 
   id = api_keys_sql.device_of(caller).to_int() else panic("a key's device is a drive's id")
-  found = db.one<DriveRow>("select id, model, revoked_at from {Drives.rows()} where id = {id}")
+  KeyHolder { drive_id: id }
+}
+
+// A drive that isn't revoked. Only `admit_drive` makes one, from the caller's own row.
+pub type Drive { pub readonly id: Int, pub readonly model: Text, pub readonly bench: Bool }
+
+data DriveRow is Row { id: Int, model: Text, bench: Bool, revoked_at: Moment? }
+
+// Fails with 401 for a revoked drive.
+pub fn admit_drive(edit tx: Tx, holder: KeyHolder) -> Drive {
+  // It's the drive that the caller's key was made for.
+  claim if succeeds { result.id == holder.drive_id }
+
+  // Its row was read for this request, and wasn't revoked.
+  claim if succeeds {
+    any db.Tx.one<DriveRow>(_, _) returned some(row) {
+      row.id == result.id
+        and row.revoked_at is none
+        and row.model == result.model
+        and row.bench == result.bench
+    }
+  }
+
+  id = holder.drive_id
+  found =
+    tx.one<DriveRow>("select id, model, bench, revoked_at from {Drives.rows()} where id = {id}")
 
   // Revoking a drive removes its key. Its row is checked too, so that no stray key outlasts that.
   row = found else fail revoked()
@@ -89,18 +109,16 @@ pub fn admit_drive(caller: SignedIn<Text>) -> Drive {
   }
 
   if row.revoked_at is not none { fail revoked() }
-  Drive { id, model: row.model }
+  Drive { id, model: row.model, bench: row.bench }
 }
 
 fn revoked() -> error.Error { error.new(401, "this drive is revoked") }
 
 // This is all that a drive can reach.
-pub fn own_gain_sets(drive: Drive) -> sql.Rows<GainSets> {
-  sendable().where("model = {drive.model}")
-}
+pub fn own_gain_sets(drive: Drive) -> sql.Rows<GainSets> { sendable(drive.model, drive.bench) }
 
-fn sendable() -> sql.Rows<GainSets> {
-  GainSets.rows()
-    .where("withdrawn_at is null and (not is_trial or released_at is not null)")
-    .read_only()
+// This is `stages.may_be_sent` in SQL. Each of the two conditions has an index.
+fn sendable(model: Str, is_on_bench: Bool) -> sql.Rows<GainSets> {
+  sets = GainSets.rows().where("model = {model} and withdrawn_at is null").read_only()
+  if is_on_bench { sets } else { sets.where("not is_trial or released_at is not null") }
 }

@@ -143,5 +143,14 @@ pub Migrations is db.Schema {
     ),
     db_rules.on_update("withdrawal_is_final", "gain_set", "old.withdrawn_at is null"),
     db_rules.drop("gain_set_never_changes"),
+    db.step("add_drive_bench", "alter table drive add column bench boolean not null default false"),
+    // It's for `access.sendable`, to a bench drive.
+    db.step(
+      "index_unwithdrawn_gain_set",
+      """
+        create index concurrently if not exists unwithdrawn_gain_set on gain_set (model, version)
+        where withdrawn_at is null
+        """,
+    ),
   ]
 }

@@ -1,4 +1,4 @@
-// Engineers register drives, give each a key, and revoke them.
+// Engineers register drives, give each a key, put them on the bench, and revoke them.
 import error
 import format { Flat }
 import json { Json }
@@ -20,6 +20,7 @@ import ./models
 pub fn add_routes(edit router: http.Router<Text>) {
   router.change("POST /models/:model/drives", register)
   router.read("GET /models/:model/drives", list_drives)
+  router.change_after("POST /drives/:id/bench", read_key, set_bench)
   router.change("POST /drives/:id/revoke", revoke)
 
   // A key is never stored, so a retry can't be sent the same one. It gets a new one.
@@ -41,15 +42,47 @@ type TypedSerial = SizedSerial
 
 data NewDrive is Json { serial: TypedSerial }
 
-data Drive is Row { id: Id<Drives>, model: Id<Models>, serial: Text, revoked_at: Moment? }
+data Drive is Row {
+  id: Id<Drives>,
+  model: Id<Models>,
+  serial: Text,
+  revoked_at: Moment?,
+  bench: Bool,
+}
+
 Drive is Json { writes_null = true }
 
+data Status is Row { drive: Drive, due_version: Int? }
+
+// Each of a model's drives, with the version that it would be sent now.
+fn statuses(engineer: Engineer, model: Str) -> sql.Rows<Status> {
+  for_bench = access.sendable_sets(engineer, model, is_on_bench: true)
+  for_others = access.sendable_sets(engineer, model, is_on_bench: false)
+  """
+    select id, model, serial, revoked_at, bench,
+      case when revoked_at is not null then null
+        when bench then (select max(version) from {for_bench})
+        else (select max(version) from {for_others})
+      end as due_version
+    from {access.drives(engineer)} where model = {model}
+    """
+}
+
+fn Drive.status(self, engineer: Engineer, edit tx: Tx) -> Status {
+  row.required(tx.find<Status>(statuses(engineer, @model.value), @id.value))
+}
+
 // A drive as it's sent. It says who made the key that works for it now, if one does.
-data DriveView { drive: Flat<Drive>, key_made_by: Text?, key_made_at: Moment? }
+data DriveView { drive: Flat<Drive>, key_made_by: Text?, key_made_at: Moment?, due_version: Int? }
 DriveView is Json { writes_null = true }
 
-fn Drive.view(self, key: api_keys_sql.Key?) -> DriveView {
-  DriveView { drive: Flat(self), key_made_by: key?.creator, key_made_at: key?.created_at }
+fn Status.view(self, key: api_keys_sql.Key?) -> DriveView {
+  DriveView {
+    drive: Flat(@drive),
+    key_made_by: key?.creator,
+    key_made_at: key?.created_at,
+    due_version: @due_version,
+  }
 }
 
 // The drives that are in service as this unit. There can be several, called twins, if they were
@@ -81,7 +114,9 @@ fn register(engineer: Engineer, edit tx: Tx, model: Str, new: NewDrive) -> Creat
       insert into {access.drives(engineer)} (model, serial) values ({model}, {trimmed(new.serial)})
       on conflict do nothing returning *
       """)
-    if added is some(drive) { return Created(drive.view(key: none)) }
+    if added is some(drive) {
+      return Created(drive.status(engineer, edit tx).view(key: none))
+    }
   }
 }
 
@@ -89,28 +124,62 @@ fn register(engineer: Engineer, edit tx: Tx, model: Str, new: NewDrive) -> Creat
 fn list_drives(engineer: Engineer, model: Str, paging: owned.Wanted<100>) -> Page<DriveView> {
   page = db.snapshot(tx => {
     models.check_exists(engineer, edit tx, model)
-    tx.page<Drive>(access.drives(engineer).where("model = {model}"), "id", paging.page())
+    tx.page<Status>(statuses(engineer, model), "id", paging.page())
   })
 
-  Page { items: page.items.map(drive => drive.view(working_key(drive))), next: page.next }
+  Page { items: page.items.map(status => status.view(working_key(status.drive))), next: page.next }
 }
 
 // A revoked drive has none, even if its key was left behind.
 fn working_key(drive: Drive) -> api_keys_sql.Key? {
   if drive.revoked_at is not none { return none }
-  api_keys_sql.list_device_keys("{drive.id.value}").last_where(key => key.active)
+  active_key(drive.id.value)
+}
+
+fn active_key(id: Int) -> api_keys_sql.Key? {
+  api_keys_sql.list_device_keys("{id}").last_where(key => key.active)
+}
+
+// Fails with 404 if there's no such drive, and with 409 if it's revoked.
+fn lock_in_service(engineer: Engineer, edit tx: Tx, id: Int) -> Drive {
+  drive = error.found(tx.find_for_update<Drive>(access.drives(engineer), id))
+  if drive.revoked_at is not none {
+    fail error.conflict("that drive is revoked", code: "revoked")
+  }
+
+  drive
+}
+
+data Placement is Json { bench: Bool }
+data BenchChange { id: Int, bench: Bool, key: api_keys_sql.Key? }
+
+// The reply shows who made the drive's key, which can't be read in the transaction.
+fn read_key(_: Engineer, take _key: http.CallKey, id: Int, wanted: Placement) -> BenchChange {
+  BenchChange { id, bench: wanted.bench, key: active_key(id) }
+}
+
+fn set_bench(engineer: Engineer, edit tx: Tx, change: BenchChange) -> DriveView {
+  drive = lock_in_service(engineer, edit tx, change.id)
+  tx.must_change(
+    "update {access.drives(engineer)} set bench = {change.bench} where id = {change.id}"
+  )
+  drive.status(engineer, edit tx).view(change.key)
 }
 
 // A drive's twins are revoked with it. Revoking it again changes nothing, even if its unit is back
 // in service, so it's safe to retry.
 fn revoke(engineer: Engineer, edit tx: Tx, id: Int) -> DriveView {
   named = error.found(tx.find<Drive>(access.drives(engineer), id))
-  if named.revoked_at is not none { return named.view(key: none) }
+  if named.revoked_at is none {
+    unit = in_service_as(engineer, named.model.value, named.serial)
+    revoked = tx.execute_all<Drive>("update {unit} set revoked_at = now() returning *")
+    for drive in revoked { api_keys_sql.revoke_device_keys(edit tx, "{drive.id.value}") }
+    if not revoked.any(drive => drive.id == named.id) {
+      fail error.other("a drive isn't one of its own unit's")
+    }
+  }
 
-  unit = in_service_as(engineer, named.model.value, named.serial)
-  revoked = tx.execute_all<Drive>("update {unit} set revoked_at = now() returning *")
-  for drive in revoked { api_keys_sql.revoke_device_keys(edit tx, "{drive.id.value}") }
-  row.required(revoked.first_where(drive => drive.id == named.id)).view(key: none)
+  named.status(engineer, edit tx).view(key: none)
 }
 
 data Confirmation is Json { password: Password }
@@ -130,11 +199,7 @@ fn confirm_password(
 
 // The drive's last key stops working.
 fn replace_key(engineer: Engineer, edit tx: Tx, id: Int) -> Response {
-  drive = error.found(tx.find_for_update<Drive>(access.drives(engineer), id))
-  if drive.revoked_at is not none {
-    fail error.conflict("that drive is revoked", code: "revoked")
-  }
-
+  drive = lock_in_service(engineer, edit tx, id)
   token = auth.new_prefixed_token("drive_")
   options = api_keys_sql.Options { sessions: accounts.sessions() }
   rights = api_keys_sql.device_key_rights("{id}")

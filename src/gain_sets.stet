@@ -268,30 +268,40 @@ fn show_version(engineer: Engineer, model: Str, version: Int) -> Staged {
 }
 
 fn newest_version(caller: SignedIn<Text>) -> Published {
-  // A set is only sent to a drive that's in service, and it's a released one for that drive's
-  // model.
+  // A set is only sent to a drive that's in service. It's one stored version of that drive's model,
+  // which isn't withdrawn, and has been released unless the drive is on the bench.
   // - That the database returns the highest of those is only tested.
   claim if succeeds {
-    any access.admit_drive(asked) returned drive {
-      asked.id == caller.id and result.model.value == drive.model
+    any access.key_holder(asked) returned found {
+      any access.admit_drive(_, admitted) returned drive {
+        any db.Tx.one<Version>(_, _) returned some(stored) {
+          asked.id == caller.id
+            and admitted.drive_id == found.drive_id
+            and result.shows(stored)
+            and stored.model.value == drive.model
+            and stored.history.withdrawn_at is none
+            and (drive.bench
+              or not stored.history.is_trial
+              or stored.history.released_at is not none)
+        }
+      }
     }
   }
 
-  claim if succeeds {
-    any db.one<Version>(_) returned some(stored) {
-      result.shows(stored) and stored.history.stage() == :released
-    }
-  }
+  holder = access.key_holder(caller)
+  db.snapshot(tx => due_version(edit tx, access.admit_drive(edit tx, holder))).view()
+}
 
-  drive = access.admit_drive(caller)
-  stored = db.one<Version>(
+fn due_version(edit tx: Tx, drive: access.Drive) -> Version {
+  stored = tx.one<Version>(
     "select * from {access.own_gain_sets(drive)} order by version desc limit 1"
   ) else fail error.not_found("this drive's model has no gain set yet")
 
   // A proof can't see which rows a statement picks, so the row is tested here.
-  if stored.model.value != drive.model or stored.history.stage() != :released {
+  if stored.model.value != drive.model
+      or not stages.may_be_sent(stored.history.stage(), drive.bench) {
     fail error.other("the database returned a version that isn't for this drive")
   }
 
-  stored.view()
+  stored
 }

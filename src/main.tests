@@ -734,8 +734,10 @@ test "a drive shows who made the key that works for it, and nothing of the key" 
         .put("model", "mx")
         .put("serial", "É1")
         .put("revoked_at", json.Tree.null)
+        .put("bench", false)
         .put("key_made_by", id_of(admin, "ann"))
         .put("key_made_at", first.text_at("items.0.key_made_at"))
+        .put("due_version", 1)
         .finish()
 
     wait(1m)
@@ -766,9 +768,7 @@ fn engineer_with_sets() -> TestClient {
 
 fn revoke(engineer: TestClient, id: Int) -> Reply { engineer.post("/drives/{id}/revoke", "") }
 
-fn is_taken(reply: Reply) -> Bool {
-  reply.status() == 409 and reply.text_at("code") == "serial_taken"
-}
+fn is_taken(reply: Reply) -> Bool { is_conflict(reply, "serial_taken") }
 
 test "a serial is trimmed, and names the same unit whatever the case of A to Z" {
   with_server(() => {
@@ -1122,6 +1122,74 @@ test "the database lets a version be withdrawn once, and keeps the rest of it" {
   })
 }
 
+// ## Bench drives
+
+fn set_bench(engineer: TestClient, id: Int, bench: Bool) -> Reply {
+  engineer.post("/drives/{id}/bench", json.object().put("bench", bench).finish())
+}
+
+fn is_conflict(reply: Reply, code: Str) -> Bool {
+  reply.status() == 409 and reply.text_at("code") == code
+}
+
+// The version that a drive gets, or none for a 404.
+fn fetch(drive: TestClient) -> Int? {
+  reply = drive.get("/gains")
+  if reply.status() == 404 { none } else { reply.int_at("version") }
+}
+
+test "only a bench drive is due a trial, and is sent it" {
+  with_server(() => {
+    ann = engineer_with_sets()
+    ((id, drive), (_, other)) = (new_drive(ann, "mx"), new_drive(ann, "mx", "SN 2"))
+    trial = publish_trial(ann, "mx")
+    added = register(ann, "mx", "SN 3")
+    expect added.json_at("bench") == "false" and added.int_at("due_version") == 1
+
+    benched = set_bench(ann, id, true)
+    expect benched.json_at("bench") == "true" and benched.int_at("due_version") == 2
+    expect benched.text_at("key_made_by") == trial.text_at("published_by")
+    listed = ann.get("/models/mx/drives")
+    expect listed.json_at("items.0") == benched.body and listed.int_at("items.1.due_version") == 1
+    expect drive.get("/gains").body == as_fetched(trial) and fetch(other) == 1
+
+    expect set_bench(ann, id, false).int_at("due_version") == 1 and fetch(drive) == 1
+    _ = set_bench(ann, id, true)
+    _ = withdraw(ann, "mx", 2)
+    expect fetch(drive) == 1
+  })
+}
+
+test "only a drive that's in service goes on or off the bench, and its unit's next starts off it" {
+  with_server(() => {
+    ann = engineer_with_sets()
+    id = register(ann, "mx", "SN 1").int_at("id")
+    for body in [`{}`, `{"bench":null}`, `{"bench":"true"}`, `{"bench":1}`] {
+      expect is_bad(ann.post("/drives/{id}/bench", body), "bench")
+    }
+
+    expect set_bench(ann, id + 1, true).status() == 404
+    expect shows_no_key(set_bench(ann, id, true))
+
+    revoked = revoke(ann, id)
+    expect revoked.json_at("bench") == "true" and revoked.json_at("due_version") == "null"
+    for bench in [true, false] { expect is_conflict(set_bench(ann, id, bench), "revoked") }
+    expect register(ann, "mx", "SN 1").json_at("bench") == "false"
+  })
+}
+
+test "a late retry doesn't put a drive back on the bench" {
+  with_server(() => {
+    ann = engineer_with_sets()
+    id = register(ann, "mx", "SN 1").int_at("id")
+    retrying = ann.with_header("idempotency-key", "k")
+    first = set_bench(retrying, id, true)
+    _ = set_bench(ann, id, false)
+    expect set_bench(retrying, id, true).body == first.body
+    expect ann.get("/models/mx/drives").json_at("items.0.bench") == "false"
+  })
+}
+
 // ## Against a plain model
 
 type ModelName = mx | vx
@@ -1253,6 +1321,7 @@ test "nobody else can tell that a model has a new set" {
     (id, revoked) = new_drive(ann, "mx")
     _ = ann.post("/drives/{id}/revoke", "")
     outsiders = [revoked, new_drive(ann, "vx").1, new_drive(ann, "untuned").1, anonymous()]
+    for outsider in outsiders { expect set_bench(outsider, id, true).status() == 401 }
     _ = worlds.secretly(owner: ann, outsiders, () => publish(ann, "mx", proposal(kp: "0.75")))
   })
 }
@@ -1331,7 +1400,7 @@ test "twins that are revoked at the same time don't cut off their unit's new dri
   with_server(() => {
     ann = engineer_with_sets()
     var statuses = Set<Int>()
-    for round in 0..10 {
+    for round in 0..15 {
       id = register(ann, "mx", "SN {round}").int_at("id")
       twin_id = id + 100
       run_sql("insert into drive select {twin_id}, model, lower(serial) from drive where id = {id}")

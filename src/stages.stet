@@ -21,3 +21,9 @@ pub fn History.stage(self) -> Stage {
   if @withdrawn_at is not none { return :withdrawn }
   if @is_trial and @released_at is none { :trial } else { :released }
 }
+
+pub table may_be_sent(stage: Stage, is_on_bench: Bool) -> Bool {
+  :released | _    => true
+  :trial    | true => true
+  _         | _    => false
+}
