@@ -11,4 +11,7 @@ limits src/main.stet
 
   // Only the routes that manage a drive may make, list or remove its key.
   only src/drives may use api_keys_sql.device_key_rights, api_keys_sql.list_device_keys, api_keys_sql.revoke_device_keys
+
+  // A drive's fetch is recorded, under a lock on that drive. Every other write is serializable.
+  only src/gain_sets may use db.beside_the_request, db.read_committed
   nobody may use other opt-outs

@@ -51,10 +51,14 @@ pub Drives is row_ids.Table {
   fn column() -> row_ids.Column { Drives.whole().ids_in("id") }
 }
 
+pub type LastFetches {}
+LastFetches is tables.Shared { name = "last_fetch" }
+
 pub fn models(_: Engineer) -> sql.Writable<Models, sql.Everyone> { Models.rows() }
 
 pub fn gain_sets(_: Engineer) -> sql.Writable<GainSets, sql.Everyone> { GainSets.rows() }
 pub fn drives(_: Engineer) -> sql.Writable<Drives, sql.Everyone> { Drives.rows() }
+pub fn last_fetches(_: Engineer) -> sql.Rows<LastFetches> { LastFetches.rows().read_only() }
 
 // The highest of these is what such a drive is due.
 pub fn sendable_sets(_: Engineer, model: Str, is_on_bench: Bool) -> sql.Rows<GainSets> {
@@ -83,14 +87,14 @@ pub type Drive { pub readonly id: Int, pub readonly model: Text, pub readonly be
 
 data DriveRow is Row { id: Int, model: Text, bench: Bool, revoked_at: Moment? }
 
-// Fails with 401 for a revoked drive.
+// Locks the drive's row until the commit. Fails with 401 for a revoked drive.
 pub fn admit_drive(edit tx: Tx, holder: KeyHolder) -> Drive {
   // It's the drive that the caller's key was made for.
   claim if succeeds { result.id == holder.drive_id }
 
   // Its row was read for this request, and wasn't revoked.
   claim if succeeds {
-    any db.Tx.one<DriveRow>(_, _) returned some(row) {
+    any db.Tx.find_for_update<DriveRow>(_, _, _) returned some(row) {
       row.id == result.id
         and row.revoked_at is none
         and row.model == result.model
@@ -99,8 +103,7 @@ pub fn admit_drive(edit tx: Tx, holder: KeyHolder) -> Drive {
   }
 
   id = holder.drive_id
-  found =
-    tx.one<DriveRow>("select id, model, bench, revoked_at from {Drives.rows()} where id = {id}")
+  found = tx.find_for_update<DriveRow>(Drives.rows(), id)
 
   // Revoking a drive removes its key. Its row is checked too, so that no stray key outlasts that.
   row = found else fail revoked()
@@ -114,8 +117,18 @@ pub fn admit_drive(edit tx: Tx, holder: KeyHolder) -> Drive {
 
 fn revoked() -> error.Error { error.new(401, "this drive is revoked") }
 
-// This is all that a drive can reach.
+// This is all that a drive can read.
 pub fn own_gain_sets(drive: Drive) -> sql.Rows<GainSets> { sendable(drive.model, drive.bench) }
+
+// This is all that a drive can write. `now()` would be from before the wait for the drive's lock.
+pub fn record_fetch(edit tx: Tx, drive: Drive, version: Int) {
+  tx.execute("""
+    insert into {LastFetches.rows()} (drive_id, fetched_version, fetched_at)
+    values ({drive.id}, {version}, clock_timestamp())
+    on conflict (drive_id) do update
+    set fetched_version = excluded.fetched_version, fetched_at = excluded.fetched_at
+    """)
+}
 
 // This is `stages.may_be_sent` in SQL. Each of the two conditions has an index.
 fn sendable(model: Str, is_on_bench: Bool) -> sql.Rows<GainSets> {

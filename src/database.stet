@@ -152,5 +152,16 @@ pub Migrations is db.Schema {
         where withdrawn_at is null
         """,
     ),
+    // If these were columns of `drive`, each fetch would make an engineer's change to that drive
+    // run again, and a drive that polled quickly could keep itself from being revoked.
+    db.step(
+      "create_last_fetch",
+      """
+        create table last_fetch (
+          drive_id bigint primary key references drive,
+          fetched_version bigint not null,
+          fetched_at timestamptz not null)
+        """,
+    ),
   ]
 }

@@ -52,19 +52,20 @@ data Drive is Row {
 
 Drive is Json { writes_null = true }
 
-data Status is Row { drive: Drive, due_version: Int? }
+data Status is Row { drive: Drive, due_version: Int?, fetched_version: Int?, fetched_at: Moment? }
 
-// Each of a model's drives, with the version that it would be sent now.
+// Each of a model's drives, with the version that it would be sent now, and the last that it was.
 fn statuses(engineer: Engineer, model: Str) -> sql.Rows<Status> {
   for_bench = access.sendable_sets(engineer, model, is_on_bench: true)
   for_others = access.sendable_sets(engineer, model, is_on_bench: false)
   """
-    select id, model, serial, revoked_at, bench,
+    select id, model, serial, revoked_at, bench, fetched_version, fetched_at,
       case when revoked_at is not null then null
         when bench then (select max(version) from {for_bench})
         else (select max(version) from {for_others})
       end as due_version
-    from {access.drives(engineer)} where model = {model}
+    from {access.drives(engineer)} left join {access.last_fetches(engineer)} on drive_id = id
+    where model = {model}
     """
 }
 
@@ -73,7 +74,15 @@ fn Drive.status(self, engineer: Engineer, edit tx: Tx) -> Status {
 }
 
 // A drive as it's sent. It says who made the key that works for it now, if one does.
-data DriveView { drive: Flat<Drive>, key_made_by: Text?, key_made_at: Moment?, due_version: Int? }
+data DriveView {
+  drive: Flat<Drive>,
+  key_made_by: Text?,
+  key_made_at: Moment?,
+  due_version: Int?,
+  fetched_version: Int?,
+  fetched_at: Moment?,
+}
+
 DriveView is Json { writes_null = true }
 
 fn Status.view(self, key: api_keys_sql.Key?) -> DriveView {
@@ -82,6 +91,8 @@ fn Status.view(self, key: api_keys_sql.Key?) -> DriveView {
     key_made_by: key?.creator,
     key_made_at: key?.created_at,
     due_version: @due_version,
+    fetched_version: @fetched_version,
+    fetched_at: @fetched_at,
   }
 }
 

@@ -4,7 +4,7 @@ import format { Flat }
 import json { Json }
 import sql { Row }
 import server/db { Page, Tx }
-import server/http { Response, SignedIn }
+import server/http { Request, Response, SignedIn }
 import server/owned
 import server/row
 import server/row_ids { Id }
@@ -267,7 +267,10 @@ fn show_version(engineer: Engineer, model: Str, version: Int) -> Staged {
   stored.staged()
 }
 
-fn newest_version(caller: SignedIn<Text>) -> Published {
+// A fetch locks its drive before it picks a set, so that drive's fetches are recorded in the order
+// that their sets were picked. At read committed it never conflicts with another request, and only
+// waits for one about the same drive.
+fn newest_version(caller: SignedIn<Text>, request: Request) -> Published {
   // A set is only sent to a drive that's in service. It's one stored version of that drive's model,
   // which isn't withdrawn, and has been released unless the drive is on the bench.
   // - That the database returns the highest of those is only tested.
@@ -289,7 +292,12 @@ fn newest_version(caller: SignedIn<Text>) -> Published {
   }
 
   holder = access.key_holder(caller)
-  db.snapshot(tx => due_version(edit tx, access.admit_drive(edit tx, holder))).view()
+  db.beside_the_request(() => db.read_committed(tx => {
+    drive = access.admit_drive(edit tx, holder)
+    due = due_version(edit tx, drive)
+    if request.method != "HEAD" { access.record_fetch(edit tx, drive, due.version) }
+    due.view()
+  }))
 }
 
 fn due_version(edit tx: Tx, drive: access.Drive) -> Version {

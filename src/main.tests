@@ -697,6 +697,7 @@ test "no table of the registry's can be truncated" {
     drive = new_drive(ann, "mx").1
     expect run_sql("truncate gain_set") fails _
     expect run_sql("truncate drive") fails _
+    expect run_sql("truncate drive cascade") fails _
     expect run_sql("truncate model cascade") fails _
     expect drive.get("/gains").body == as_fetched(first)
   })
@@ -738,6 +739,8 @@ test "a drive shows who made the key that works for it, and nothing of the key" 
         .put("key_made_by", id_of(admin, "ann"))
         .put("key_made_at", first.text_at("items.0.key_made_at"))
         .put("due_version", 1)
+        .put("fetched_version", 1)
+        .put("fetched_at", first.text_at("items.0.fetched_at"))
         .finish()
 
     wait(1m)
@@ -1190,6 +1193,80 @@ test "a late retry doesn't put a drive back on the bench" {
   })
 }
 
+// ## Which drives have what
+
+// The `fetched_version` and `fetched_at` of mx's first drive.
+fn last_fetch(engineer: TestClient) -> (Int?, Moment?) {
+  listed = engineer.get("/models/mx/drives")
+  version = json.decode<Int?>(listed.json_at("items.0.fetched_version"))
+  (version, json.decode<Moment?>(listed.json_at("items.0.fetched_at")))
+}
+
+test "each fetch that gets a set is recorded, and nothing else is" {
+  with_server(() => {
+    ann = engineer_with_models()
+    (id, first_key) = new_drive(ann, "mx")
+    expect fetch(first_key) is none
+    _ = publish(ann, "mx")
+    expect first_key.call("HEAD", "/gains", "").status() == 200
+    expect last_fetch(ann) == (none, none)
+
+    // A fetch isn't a repeat, even if its client sends one idempotency key with everything.
+    for _ in 0..2 {
+      wait(1m)
+      asked_at = Clock.now()
+      expect fetch(first_key.with_header("idempotency-key", "k")) == 1
+      expect last_fetch(ann) is (some(1), some(at)) and asked_at <= at <= Clock.now()
+    }
+
+    recorded = last_fetch(ann)
+    _ = publish(ann, "mx")
+    second_key = with_key(ask_for_key(ann, id))
+    expect first_key.get("/gains").status() == 401
+    for version in [1, 2] { _ = withdraw(ann, "mx", version) }
+    expect fetch(second_key) is none
+    expect set_bench(ann, id, true).int_at("fetched_version") == 1
+    expect revoke(ann, id).int_at("fetched_version") == 1
+    expect last_fetch(ann) == recorded
+  })
+}
+
+fn last_fetches_except(id: Int) -> List<List<Text?>> {
+  test_db.rows("select * from last_fetch order by drive_id").filter(row => row[0] != "{id}")
+}
+
+test "a fetch changes no other drive's last fetch" {
+  with_server(() => {
+    ann = engineer_with_sets()
+    drives = [new_drive(ann, "mx"), new_drive(ann, "mx", "SN 2"), new_drive(ann, "vx")]
+    for (id, drive) in drives[..] + drives {
+      before = last_fetches_except(id)
+      expect fetch(drive) == 1 and last_fetches_except(id) == before
+    }
+
+    expect test_db.rows("select * from last_fetch").size == 3
+  })
+}
+
+test "a set isn't sent unless its fetch is recorded, or recorded unless it can be sent" {
+  with_server(() => {
+    ann = engineer_with_models()
+    _ = publish(ann, "mx")
+    drive = new_drive(ann, "mx").1
+    run_sql(
+      `create function refuse() returns trigger language plpgsql as 'begin raise $$no$$; end'`
+    )
+    run_sql("create trigger refuse before insert on last_fetch execute function refuse()")
+    expect drive.get("/gains").status() == 500
+    run_sql("drop trigger refuse on last_fetch")
+
+    run_sql("alter table gain_set drop constraint integrator_fits")
+    run_sql(copy_of_first_set(2, kp_raw: 0, steps: 64))
+    expect drive.get("/gains").status() == 500
+    expect last_fetch(ann) == (none, none)
+  })
+}
+
 // ## Against a plain model
 
 type ModelName = mx | vx
@@ -1482,7 +1559,10 @@ fn set_up_model(name: Str) -> Customer {
 // This finds each route by itself, including any that's added later.
 test "no route shows a drive another model's data, or lets it do an engineer's work" {
   set_time_limit(5m)
-  access_test.run(with_server, set_up_model, read_rows: test_db.rows)
+
+  // The test fetches with a customer's own key to look for changes, and takes the new `fetched_at`
+  // for a stranger's doing. So that table has a test of its own.
+  access_test.run(with_server, set_up_model, [:shared_table("last_fetch")], read_rows: test_db.rows)
 }
 
 test "no sequence of requests breaks a rule or gets a 500" (seed: request_search.Seed) {
