@@ -131,11 +131,26 @@ fn register(engineer: Engineer, edit tx: Tx, model: Str, new: NewDrive) -> Creat
   }
 }
 
+// A query's Bool would take other spellings too, such as 1.
+type Flag = Text where it == "true" or it == "false", "must be true or false"
+
+data Filter is http.Query { behind: Flag = "false" }
+
 // Keys can't be read in a transaction, so they're read after the page, and may be a moment newer.
-fn list_drives(engineer: Engineer, model: Str, paging: owned.Wanted<100>) -> Page<DriveView> {
+fn list_drives(
+  engineer: Engineer,
+  model: Str,
+  filter: Filter,
+  paging: owned.Wanted<100>,
+) -> Page<DriveView> {
+  var listed = statuses(engineer, model)
+  if filter.behind == "true" {
+    listed = listed.where("revoked_at is null and fetched_version is distinct from due_version")
+  }
+
   page = db.snapshot(tx => {
     models.check_exists(engineer, edit tx, model)
-    tx.page<Status>(statuses(engineer, model), "id", paging.page())
+    tx.page<Status>(listed, "id", paging.page())
   })
 
   Page { items: page.items.map(status => status.view(working_key(status.drive))), next: page.next }

@@ -1267,6 +1267,40 @@ test "a set isn't sent unless its fetch is recorded, or recorded unless it can b
   })
 }
 
+fn ids_in(page: Reply) -> List<Int> {
+  List.filled_by(page.int_at("items.size"), i => page.int_at("items.{i}.id"))
+}
+
+fn behind(engineer: TestClient, model: Str = "mx") -> List<Int> {
+  ids_in(engineer.get("/models/{model}/drives?behind=true"))
+}
+
+test "a drive in service is behind if its last set isn't the one that it's due, even if that's none" {
+  with_server(() => {
+    ann = engineer_with_models()
+    ((first, drive), (second, _)) = (new_drive(ann, "mx"), new_drive(ann, "mx", "SN 2"))
+    expect behind(ann).is_empty()
+
+    _ = publish(ann, "mx")
+    expect behind(ann) == [first, second] and behind(ann, "vx").is_empty()
+    _ = fetch(drive)
+    expect behind(ann) == [second]
+    _ = withdraw(ann, "mx", 1)
+    expect behind(ann) == [first]
+    _ = revoke(ann, first)
+    expect behind(ann).is_empty()
+    expect ids_in(ann.get("/models/mx/drives?behind=false")) == [first, second]
+  })
+}
+
+test "behind is just true or false" {
+  with_server(() => {
+    ann = engineer_with_models()
+    value = each("", "1", "0", "yes", "on", "off", "TRUE", "null", "true%20", "true&behind=false")
+    expect is_bad(ann.get("/models/mx/drives?behind={value}"), "behind")
+  })
+}
+
 // ## Against a plain model
 
 type ModelName = mx | vx
