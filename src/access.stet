@@ -54,11 +54,15 @@ pub Drives is row_ids.Table {
 pub type LastFetches {}
 LastFetches is tables.Shared { name = "last_fetch" }
 
+pub type TriedSets {}
+TriedSets is tables.Shared { name = "tried_set" }
+
 pub fn models(_: Engineer) -> sql.Writable<Models, sql.Everyone> { Models.rows() }
 
 pub fn gain_sets(_: Engineer) -> sql.Writable<GainSets, sql.Everyone> { GainSets.rows() }
 pub fn drives(_: Engineer) -> sql.Writable<Drives, sql.Everyone> { Drives.rows() }
 pub fn last_fetches(_: Engineer) -> sql.Rows<LastFetches> { LastFetches.rows().read_only() }
+pub fn tried_sets(_: Engineer) -> sql.Rows<TriedSets> { TriedSets.rows().read_only() }
 
 // The highest of these is what such a drive is due.
 pub fn sendable_sets(_: Engineer, model: Str, is_on_bench: Bool) -> sql.Rows<GainSets> {
@@ -121,13 +125,20 @@ fn revoked() -> error.Error { error.new(401, "this drive is revoked") }
 pub fn own_gain_sets(drive: Drive) -> sql.Rows<GainSets> { sendable(drive.model, drive.bench) }
 
 // This is all that a drive can write. `now()` would be from before the wait for the drive's lock.
-pub fn record_fetch(edit tx: Tx, drive: Drive, version: Int) {
+pub fn record_fetch(edit tx: Tx, drive: Drive, version: Int, is_trial: Bool) {
   tx.execute("""
     insert into {LastFetches.rows()} (drive_id, fetched_version, fetched_at)
     values ({drive.id}, {version}, clock_timestamp())
     on conflict (drive_id) do update
     set fetched_version = excluded.fetched_version, fetched_at = excluded.fetched_at
     """)
+
+  if is_trial {
+    tx.execute("""
+      insert into {TriedSets.rows()} (model, version) values ({drive.model}, {version})
+      on conflict do nothing
+      """)
+  }
 }
 
 // This is `stages.may_be_sent` in SQL. Each of the two conditions has an index.

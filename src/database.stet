@@ -163,5 +163,24 @@ pub Migrations is db.Schema {
           fetched_at timestamptz not null)
         """,
     ),
+    // The trials that have been sent to a bench drive.
+    db.step(
+      "create_tried_set",
+      """
+        create table tried_set (
+          model text not null,
+          version bigint not null,
+          primary key (model, version),
+          foreign key (model, version) references gain_set)
+        """,
+    ),
+    db_rules.on_update(
+      "only_a_tried_set_is_released",
+      "gain_set",
+      """
+        new.released_at is null or old.released_at is not null or exists (
+          select 1 from tried_set tried where tried.model = new.model and tried.version = new.version)
+        """,
+    ),
   ]
 }

@@ -19,6 +19,7 @@ import ./tuning { GainSet, Proposal }
 
 pub fn add_routes(edit router: http.Router<Text>) {
   router.change("POST /models/:model/gain-sets", publish)
+  router.change("POST /models/:model/gain-sets/:version/release", release)
   router.change("POST /models/:model/gain-sets/:version/withdraw", withdraw)
   router.query("GET /models/:model/gain-sets", list_versions)
   router.read("GET /models/:model/gain-sets/:version", show_version)
@@ -208,6 +209,30 @@ fn add_version(
 
 // ## Changing a stage
 
+// A version stays tried, so it doesn't matter that a fetch isn't serializable.
+fn release(engineer: Engineer, edit tx: Tx, model: Str, version: Int) -> Staged {
+  named = access.gain_sets(engineer).where("model = {model} and version = {version}")
+  stored = error.found(tx.one<Version>("select * from {named}"))
+  released = access.sendable_sets(engineer, model, is_on_bench: false)
+  is_superseded =
+    tx.one<Int>("select version from {released} where version > {version} limit 1") is not none
+  tried = access.tried_sets(engineer).where("model = {model} and version = {version}")
+  is_tried = tx.one<Int>("select version from {tried}") is not none
+
+  match stages.judge_release(stored.history.stage(), is_superseded, is_tried) {
+    :already_done => stored.staged()
+    :withdrawn => fail error.conflict("that version is withdrawn", code: "withdrawn")
+    :superseded => fail error.conflict("a higher version is released", code: "superseded")
+    :not_tried =>
+      fail error.conflict("no bench drive has been sent that version", code: "not_tried")
+    :allowed => row.required(
+      tx.execute_one<Version>(
+        "update {named} set released_by = {engineer.id}, released_at = now() returning *"
+      )
+    ).staged()
+  }
+}
+
 type SizedReason = Text
   where not it.is_blank() and it.char_count() <= 500, "must have 1 to 500 characters"
 
@@ -295,7 +320,10 @@ fn newest_version(caller: SignedIn<Text>, request: Request) -> Published {
   db.beside_the_request(() => db.read_committed(tx => {
     drive = access.admit_drive(edit tx, holder)
     due = due_version(edit tx, drive)
-    if request.method != "HEAD" { access.record_fetch(edit tx, drive, due.version) }
+    if request.method != "HEAD" {
+      access.record_fetch(edit tx, drive, due.version, due.history.stage() == :trial)
+    }
+
     due.view()
   }))
 }

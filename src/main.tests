@@ -696,6 +696,7 @@ test "no table of the registry's can be truncated" {
     first = publish(ann, "mx")
     drive = new_drive(ann, "mx").1
     expect run_sql("truncate gain_set") fails _
+    expect run_sql("truncate gain_set cascade") fails _
     expect run_sql("truncate drive") fails _
     expect run_sql("truncate drive cascade") fails _
     expect run_sql("truncate model cascade") fails _
@@ -1301,6 +1302,72 @@ test "behind is just true or false" {
   })
 }
 
+// ## Releasing
+
+fn release(engineer: TestClient, model: Str, version: Int) -> Reply {
+  engineer.post("/models/{model}/gain-sets/{version}/release", "")
+}
+
+fn new_bench_drive(ann: TestClient, model: Str, serial: Str = "bench") -> TestClient {
+  (id, drive) = new_drive(ann, model, serial)
+  expect set_bench(ann, id, true).status() == 200
+  drive
+}
+
+test "a trial is released once a bench drive has been sent that very set" {
+  with_server(() => {
+    ann = engineer_with_models()
+    (bench, field) = (new_bench_drive(ann, "mx"), new_drive(ann, "mx").1)
+    for model in ["mx", "mx", "vx", "vx"] { _ = publish_trial(ann, model) }
+    expect bench.call("HEAD", "/gains", "").status() == 200
+    expect is_conflict(release(ann, "mx", 2), "not_tried")
+
+    expect fetch(bench) == 2 and fetch(field) is none
+    expect is_conflict(release(ann, "mx", 1), "not_tried")
+    expect is_conflict(release(ann, "vx", 2), "not_tried")
+    wait(1m)
+    admin = log_in("admin")
+    released = release(admin, "mx", 2)
+    expect released.text_at("stage") == "released" and fetch(field) == 2
+    expect released.text_at("released_by") == id_of(admin, "admin")
+    expect released.text_at("released_at") > released.text_at("published_at")
+    expect ann.get("/models/mx/gain-sets/2").body == released.body
+    expect release(ann, "mx", 3).status() == 404 and release(ann, "zx", 1).status() == 404
+  })
+}
+
+test "a release is refused for the first reason that applies, unless it's already done" {
+  with_server(() => {
+    ann = engineer_with_models()
+    first = publish(ann, "mx")
+    _ = publish_trial(ann, "mx")
+    _ = publish(ann, "mx")
+    expect release(ann, "mx", 1).body == first.body
+    expect is_conflict(release(ann, "mx", 2), "superseded")
+    _ = withdraw(ann, "mx", 2)
+    expect is_conflict(release(ann, "mx", 2), "withdrawn")
+  })
+}
+
+test "the database only lets a tried set be released, and only once" {
+  with_server(() => {
+    ann = engineer_with_sets()
+    bench = new_bench_drive(ann, "mx")
+    _ = publish_trial(ann, "mx")
+    by_hand: sql.Statement =
+      "update gain_set set released_by = published_by, released_at = now() where is_trial"
+    expect breaks("only_a_tried_set_is_released", by_hand)
+    expect breaks("release_is_whole", "update gain_set set released_at = now() where is_trial")
+
+    expect fetch(bench) == 2
+    released = release(ann, "mx", 2)
+    wait(1m)
+    expect breaks("release_is_final", by_hand)
+    expect breaks("release_is_final", "update gain_set set released_by = null, released_at = null")
+    expect ann.get("/models/mx/gain-sets/2").body == released.body
+  })
+}
+
 // ## Against a plain model
 
 type ModelName = mx | vx
@@ -1599,7 +1666,21 @@ test "no route shows a drive another model's data, or lets it do an engineer's w
   access_test.run(with_server, set_up_model, [:shared_table("last_fetch")], read_rows: test_db.rows)
 }
 
+// The search replays parts of this, and so reaches trials that can be released.
+fn set_up_bench(name: Str) -> Customer {
+  customer = set_up_model(name)
+  (engineer, drive) = (customer.staff[1], customer.people[0])
+  _ = set_bench(engineer, ids_in(engineer.get("/models/{name}/drives"))[0], true)
+  for _ in 0..2 {
+    version = publish_trial(engineer, name).int_at("version")
+    expect fetch(drive) == version
+  }
+
+  expect release(engineer, name, 3).status() == 200
+  customer
+}
+
 test "no sequence of requests breaks a rule or gets a 500" (seed: request_search.Seed) {
   set_time_limit(5m)
-  request_search.run(with_server, seed, set_up_model)
+  request_search.run(with_server, seed, set_up_bench)
 }

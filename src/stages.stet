@@ -27,3 +27,15 @@ pub table may_be_sent(stage: Stage, is_on_bench: Bool) -> Bool {
   :trial    | true => true
   _         | _    => false
 }
+
+pub type Release = allowed | already_done | withdrawn | superseded | not_tried
+
+// A version is superseded if a higher one's stage is `released`, and it's tried once it has been
+// sent to a bench drive.
+pub table judge_release(stage: Stage, is_superseded: Bool, is_tried: Bool) -> Release {
+  :released  | _     | _     => :already_done
+  :withdrawn | _     | _     => :withdrawn
+  :trial     | true  | _     => :superseded
+  :trial     | false | false => :not_tried
+  :trial     | false | true  => :allowed
+}
