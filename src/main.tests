@@ -1368,6 +1368,213 @@ test "the database only lets a tried set be released, and only once" {
   })
 }
 
+// ## From the bench to the field, and back
+
+// Model mx, with a drive B for the bench and a drive F for the field.
+data Shop { ann: TestClient, b_id: Int, b: TestClient, f_id: Int, f: TestClient }
+
+// Each version has a kp of its own.
+fn kp_of(version: Int) -> Text { "{version * 625}e-4" }
+
+fn Shop.upload(self, version: Int, is_trial: Bool) -> Reply {
+  body = proposal(kp_of(version))
+  reply = publish(@ann, "mx", if is_trial { with_trial("true", body) } else { body })
+  expect reply.status() == 201 and reply.int_at("version") == version
+  reply
+}
+
+// What B and F show in one field.
+fn Shop.shown(self, field: Str) -> Text {
+  listed = @ann.get("/models/mx/drives")
+  "{listed.json_at("items.0.{field}")} {listed.json_at("items.1.{field}")}"
+}
+
+fn Shop.release_at_once(self) {
+  first = @upload(1, is_trial: false)
+  expect is_released_at_once(first)
+  expect @shown("bench") == "false false" and @shown("due_version") == "1 1"
+  expect @shown("fetched_version") == "null null" and behind(@ann) == [@b_id, @f_id]
+
+  for drive in [@b, @f] { expect drive.get("/gains").body == as_fetched(first) }
+  expect @shown("fetched_version") == "1 1" and not @shown("fetched_at").contains("null")
+  expect behind(@ann).is_empty()
+}
+
+fn Shop.start_a_trial(self) {
+  expect is_bad(publish(@ann, "mx", with_trial(`"yes"`)), "trial")
+  expect publish(@ann, "mx", with_trial("true", proposal(steps: 64))).status() == 422
+  trial = @upload(2, is_trial: true)
+  expect trial.text_at("stage") == "trial" and are_null(trial, release_fields)
+  expect fetch(@b) == 1 and fetch(@f) == 1
+
+  benched = set_bench(@ann, @b_id, true)
+  expect benched.int_at("due_version") == 2 and benched.int_at("fetched_version") == 1
+  expect behind(@ann) == [@b_id]
+  expect @ann.get("/models/mx/gain-sets/2").status() == 200
+  expect is_conflict(release(@ann, "mx", 2), "not_tried")
+}
+
+fn Shop.release_a_trial(self) {
+  expect fetch(@b) == 2 and fetch(@f) == 1
+  _ = @upload(3, is_trial: true)
+  expect fetch(@b) == 3
+  _ = set_bench(@ann, @b_id, false)
+  expect fetch(@b) == 1
+
+  admin = log_in("admin")
+  released = release(@ann, "mx", 2)
+  expect released.status() == 200 and released.text_at("released_by") == id_of(admin, "ann")
+  expect fetch(@b) == 2 and fetch(@f) == 2
+  again = release(admin, "mx", 2)
+  expect again.status() == 200 and again.body == released.body
+}
+
+fn Shop.take_it_back(self) {
+  for reason in [" ", "x".repeat(501)] { expect is_bad(withdraw(@ann, "mx", 2, reason), "reason") }
+
+  withdrawn = withdraw(@ann, "mx", 2, "rings at 2 kHz")
+  expect withdrawn.status() == 200 and withdrawn.text_at("stage") == "withdrawn"
+  expect withdrawn.text_at("withdrawn_reason") == "rings at 2 kHz"
+  expect withdrawn.text_at("released_by") == id_of(log_in("admin"), "ann")
+  expect behind(@ann) == [@b_id, @f_id]
+  expect @shown("due_version") == "1 1" and @shown("fetched_version") == "2 2"
+  expect fetch(@b) == 1 and fetch(@f) == 1
+
+  again = withdraw(@ann, "mx", 2, "another reason")
+  expect again.status() == 200 and again.body == withdrawn.body
+  expect is_conflict(release(@ann, "mx", 2), "withdrawn")
+  expect release(@ann, "mx", 9).status() == 404 and withdraw(@ann, "mx", 9).status() == 404
+}
+
+fn Shop.release_a_trial_that_was_superseded(self) {
+  _ = set_bench(@ann, @b_id, true)
+  expect fetch(@b) == 3
+  _ = @upload(4, is_trial: false)
+  expect fetch(@b) == 4 and fetch(@f) == 4
+  expect is_conflict(release(@ann, "mx", 3), "superseded")
+  _ = withdraw(@ann, "mx", 4)
+  expect fetch(@b) == 3 and fetch(@f) == 1
+
+  revoked = revoke(@ann, @b_id)
+  expect are_null(revoked, ["due_version"]) and revoked.int_at("fetched_version") == 3
+  expect behind(@ann).is_empty()
+  expect is_conflict(set_bench(@ann, @b_id, true), "revoked")
+  expect release(@ann, "mx", 3).status() == 200 and fetch(@f) == 3
+}
+
+fn Shop.withdraw_everything(self) {
+  lists = ["/models/mx/drives", "/models/mx/gain-sets"]
+  before = lists.map(path => @ann.get(path).body)
+  refused = [
+    publish(@f, "mx"),
+    release(@f, "mx", 3),
+    withdraw(@f, "mx", 3),
+    set_bench(@f, @f_id, true),
+  ]
+  expect refused.all(reply => reply.status() == 401 and reply.body == refused[0].body)
+  expect lists.map(path => @ann.get(path).body) == before
+
+  for version in [3, 1] { expect withdraw(@ann, "mx", version).status() == 200 }
+  expect fetch(@f) is none
+  expect @shown("due_version") == "null null" and @shown("fetched_version") == "3 3"
+  expect register(@ann, "mx", "new").status() == 201 and behind(@ann) == [@f_id]
+
+  listed = @ann.get("/models/mx/gain-sets")
+  expect listed.int_at("items.size") == 4
+  expect [0, 1, 2, 3].map(i => listed.text_at("items.{i}.kp"))
+    == ["0.25", "0.1875", "0.125", "0.0625"]
+  _ = @upload(5, is_trial: false)
+}
+
+test "sets are tried, released and withdrawn, and each drive shows where it stands" {
+  with_server(() => {
+    ann = engineer_with_models()
+    ((b_id, b), (f_id, f)) = (new_drive(ann, "mx", "B"), new_drive(ann, "mx", "F"))
+    shop = Shop { ann, b_id, b, f_id, f }
+    shop.release_at_once()
+    shop.start_a_trial()
+    shop.release_a_trial()
+    shop.take_it_back()
+    shop.release_a_trial_that_was_superseded()
+    shop.withdraw_everything()
+  })
+}
+
+test "a trial that's released and withdrawn at once ends up withdrawn" {
+  with_server(() => {
+    ann = engineer_with_models()
+    _ = add_model(ann, "wx")
+    (bench, field) = (new_bench_drive(ann, "vx"), new_drive(ann, "vx").1)
+    _ = publish_trial(ann, "wx")
+
+    var statuses = Set<Int>()
+    for version in 1..=20 {
+      _ = publish_trial(ann, "vx")
+      expect fetch(bench) == version and fetch(field) is none
+      expect is_conflict(release(ann, "wx", 1), "not_tried")
+
+      // The first round has no delay, and the rest hold back each request in turn.
+      replies = tasks.map_index(2, i => {
+        if i == version % 2 { wait(1ms * (version - 1)) }
+        if i == 0 { release(ann, "vx", version) } else { withdraw(ann, "vx", version) }
+      })
+
+      is_released = replies[0].status() == 200
+      statuses.add(replies[0].status())
+      expect replies[1].status() == 200 and (is_released or is_conflict(replies[0], "withdrawn"))
+      stored = ann.get("/models/vx/gain-sets/{version}")
+      expect stored.text_at("stage") == "withdrawn" and stored.body == replies[1].body
+      expect are_null(stored, release_fields) != is_released
+      expect fetch(bench) is none and fetch(field) is none
+    }
+
+    expect statuses == Set.of([200, 409])
+  })
+}
+
+test "versions from before there were stages are released, and no drive has fetched" {
+  // These steps are those of the last release without stages.
+  steps = database.Migrations.steps[..18]
+  old_rows: Sql = """
+    insert into model values ('mx');
+    alter table gain_set drop constraint gain_set_published_by_fkey;
+    insert into gain_set
+    select 'mx', n, 16, 15, 2048 * n, 16384, 2048, 63, 'someone', '2026-01-01Z' from generate_series(1, 2) n;
+    insert into drive (model, serial) select 'mx', 'SN ' || n from generate_series(1, 250) n
+    """
+  test_db.run(main, steps, settings: admin_settings(), inserts: [old_rows], () => {
+    admin = log_in("admin")
+    expect [1, 2].all(version => is_released_at_once(admin.get("/models/mx/gain-sets/{version}")))
+    for page in pages(admin, "/models/mx/drives?behind=false") {
+      for i in 0..page.int_at("items.size") {
+        expect page.json_at("items.{i}.bench") == "false"
+          and page.int_at("items.{i}.due_version") == 2
+        expect are_null(page, ["items.{i}.fetched_version", "items.{i}.fetched_at"])
+      }
+    }
+
+    expect with_key(ask_for_key(admin, 100, "admin")).get("/gains").body
+      == `{"model":"mx","version":2,"format":{"word_bits":16,"fraction_bits":15},"kp":"0.125","ki":"0.5",`
+        + `"kp_raw":4096,"ki_raw":16384,"max_error":2048,"steps":63,`
+        + `"published_by":"someone","published_at":"2026-01-01T00:00:00.000Z"}`
+    listed = pages(admin, "/models/mx/drives?behind=true").map(ids_in)
+    expect listed.map(ids => ids.size) == [100, 100, 49]
+    expect listed.flat_map(ids => ids) == List.filled_by(250, i => i + 1).filter(id => id != 100)
+    expect withdraw(admin, "mx", 2).text_at("released_by") == "someone"
+  })
+}
+
+// `path` has a query.
+fn pages(engineer: TestClient, path: Str) -> List<Reply> {
+  var replies = List<Reply>(), after = ""
+  loop {
+    page = engineer.get("{path}&after={after}")
+    next = json.parse(page.body).at("next").opt_text()
+    replies.push(page)
+    after = next else return replies
+  }
+}
+
 // ## Against a plain model
 
 type ModelName = mx | vx
