@@ -1695,6 +1695,151 @@ test "after any actions, every key gets what a plain model says" (actions: Actio
   })
 }
 
+// A rig has two drives of mx, and one of vx.
+type Slot = Int where 0 <= it <= 2
+
+// Counts down from a model's highest version, and may name one that there isn't.
+type Depth = Int where 0 <= it <= 2
+
+type RigStep =
+  | upload(Slot, Bool)
+  | try_out(Slot)
+  | poll(Slot)
+  | release(Slot, Depth)
+  | withdraw(Slot, Depth)
+  | place(Slot, Bool)
+  | retire(Slot)
+
+type RigSteps = List<RigStep> where it.size <= 24
+
+data RigSet { stage: Text, is_tried: Bool = false }
+
+data RigDrive {
+  id: Int,
+  key: TestClient,
+  model: ModelName,
+  bench: Bool = false,
+  is_revoked: Bool = false,
+  fetched: Int? = none,
+}
+
+data PlainRig { ann: TestClient, drives: List<RigDrive>, sets: [List<RigSet>; 2] = [[], []] }
+
+fn PlainRig.due(self, drive: RigDrive) -> Int? {
+  if drive.is_revoked { return none }
+  at = try @sets[Int(drive.model)].find_last_where(set => {
+    set.stage == "released" or (drive.bench and set.stage == "trial")
+  })
+
+  at + 1
+}
+
+fn PlainRig.upload(edit self, model: ModelName, is_trial: Bool) {
+  @sets[Int(model)].push(RigSet { stage: if is_trial { "trial" } else { "released" } })
+  expect publish(@ann, model.name, with_trial("{is_trial}")).status() == 201
+}
+
+fn PlainRig.poll(edit self, slot: Slot) {
+  drive = @drives[slot]
+  if drive.is_revoked {
+    expect drive.key.get("/gains").status() == 401
+    return
+  }
+
+  due = @due(drive)
+  expect fetch(drive.key) == due
+  version = due else return
+  if drive.bench { @sets[Int(drive.model)][version - 1].is_tried = true }
+  @drives[slot].fetched = version
+}
+
+fn PlainRig.release(edit self, model: ModelName, depth: Depth) {
+  sets = @sets[Int(model)]
+  version = sets.size - depth
+  reply = release(@ann, model.name, version)
+  if version < 1 {
+    expect reply.status() == 404
+  } else if sets[version - 1].stage == "released" {
+    expect reply.status() == 200
+  } else if sets[version - 1].stage == "withdrawn" {
+    expect is_conflict(reply, "withdrawn")
+  } else if sets[version..].any(higher => higher.stage == "released") {
+    expect is_conflict(reply, "superseded")
+  } else if not sets[version - 1].is_tried {
+    expect is_conflict(reply, "not_tried")
+  } else {
+    expect reply.status() == 200
+    @sets[Int(model)][version - 1].stage = "released"
+  }
+}
+
+// Takes the step on both the server and the model. A step about a set is for its slot's model.
+fn PlainRig.act(edit self, step: RigStep) {
+  match step {
+    :upload(slot, is_trial) => @upload(@drives[slot].model, is_trial)
+    :try_out(slot) => {
+      @upload(@drives[slot].model, is_trial: true)
+      @poll(slot)
+    }
+    :poll(slot) => @poll(slot)
+    :release(slot, depth) => @release(@drives[slot].model, depth)
+    :withdraw(slot, depth) => {
+      model = @drives[slot].model
+      version = @sets[Int(model)].size - depth
+      expect withdraw(@ann, model.name, version).status() == if version < 1 { 404 } else { 200 }
+      if version >= 1 { @sets[Int(model)][version - 1].stage = "withdrawn" }
+    }
+    :place(slot, bench) => {
+      edit drive = @drives[slot]
+      expect set_bench(@ann, drive.id, bench).status() == if drive.is_revoked { 409 } else { 200 }
+      if not drive.is_revoked { drive.bench = bench }
+    }
+    :retire(slot) => {
+      expect revoke(@ann, @drives[slot].id).status() == 200
+      @drives[slot].is_revoked = true
+    }
+  }
+}
+
+fn PlainRig.check(self, model: ModelName) {
+  drives = @drives.filter(drive => drive.model == model)
+  listed = @ann.get("/models/{model.name}/drives")
+  for i, drive in drives {
+    expect listed.json_at("items.{i}.bench") == "{drive.bench}"
+    expect listed.json_at("items.{i}.due_version") == json.encode(@due(drive))
+    expect listed.json_at("items.{i}.fetched_version") == json.encode(drive.fetched)
+  }
+
+  late = drives.filter(drive => not drive.is_revoked and drive.fetched != @due(drive))
+  expect behind(@ann, model.name) == late.map(drive => drive.id)
+
+  history = @ann.get("/models/{model.name}/gain-sets")
+  stages = List.filled_by(history.int_at("items.size"), i => history.text_at("items.{i}.stage"))
+  expect stages.reversed() == @sets[Int(model)].map(set => set.stage)
+}
+
+test "after any steps, each stage, fetch and drive that's behind is as a plain model says" (
+  steps: RigSteps,
+) {
+  set_time_limit(5m)
+  with_server(() => {
+    ann = engineer_with_models()
+    var rig = PlainRig { ann, drives: [] }
+    for slot, model in [ModelName.mx, :mx, :vx] {
+      (id, key) = new_drive(ann, model.name, "SN {slot}")
+      rig.drives.push(RigDrive { id, key, model })
+    }
+
+    // Every run starts with a trial that can be released, and ends with a fetch by each drive.
+    opening: List<RigStep> = [:place(0, true), :place(2, true), :try_out(0)]
+    closing: List<RigStep> = [:release(0, 0), :poll(0), :poll(1), :poll(2)]
+    for step in opening + steps + closing {
+      rig.act(step)
+      for model in ModelName.all { rig.check(model) }
+    }
+  })
+}
+
 // ## What a drive can't find out
 
 test "nobody else can tell that a model has a new set" {
@@ -1753,6 +1898,63 @@ test "a fetch during withdrawals gets a set, and never one whose withdrawal was 
       expect version - 1 <= replies[1].int_at("version") <= version
       expect drive.get("/gains").int_at("version") == version - 1
     }
+  })
+}
+
+test "a fetch that overlaps leaving the bench doesn't get a trial that came after that" {
+  with_server(() => {
+    ann = engineer_with_sets()
+    (id, drive) = new_drive(ann, "mx")
+    for round in 0..20 {
+      _ = set_bench(ann, id, true)
+      replies = tasks.map_index(2, i => {
+        if i == 0 {
+          expect set_bench(ann, id, false).status() == 200
+          return publish_trial(ann, "mx")
+        }
+
+        wait(1ms * round)
+        drive.get("/gains")
+      })
+
+      expect replies[1].int_at("version") < replies[0].int_at("version")
+      expect last_fetch(ann).0 == replies[1].int_at("version")
+    }
+  })
+}
+
+test "fetches at once fail neither each other nor an engineer, and the last is recorded" {
+  with_server(() => {
+    ann = engineer_with_sets()
+    drives = [new_bench_drive(ann, "mx"), new_bench_drive(ann, "mx", "SN 2")]
+    for version in 2..=6 {
+      sent = tasks.map_index(13, i => {
+        wait(if i == 0 { 12ms } else { 2ms * i })
+        if i > 0 { return drives[i % 2].get("/gains").int_at("version") }
+        expect publish_trial(ann, "mx").status() == 201 and set_bench(ann, 1, true).status() == 200
+        0
+      })
+
+      // Versions only go up here, so the last that a drive was sent is its greatest.
+      expect last_fetch(ann).0 == List.filled_by(7, i => sent[2 * i]).max()
+      expect sent.has(version) and sent.has(version - 1)
+      expect release(ann, "mx", version).status() == 200
+    }
+  })
+}
+
+test "whatever fails, a fetch that was answered is recorded, and a withdrawal holds" {
+  set_time_limit(5m)
+  with_server(() => {
+    ann = engineer_with_sets()
+    bench = new_bench_drive(ann, "mx")
+    _ = publish_trial(ann, "mx")
+
+    (fetched, withdrawal) = simulate(() => (bench.get("/gains"), withdraw(ann, "mx", 2)))
+    if fetched.end is :status(200) { expect last_fetch(ann).0 == fetched.int_at("version") }
+
+    expect test_db.rows("select * from tried_set").is_empty() == (last_fetch(ann).0 != 2)
+    if withdrawal.end is :status(200) { expect fetch(bench) == 1 }
   })
 }
 
