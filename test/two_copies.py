@@ -5,6 +5,7 @@ import json
 import os
 import random
 import subprocess
+import threading
 import time
 import urllib.error
 import urllib.request
@@ -133,6 +134,12 @@ def check_largest_inputs(token):
     assert expect(201, f"/models/{model}/drives", token, {"serial": padded})["serial"] == "x" * 100
     expect(400, f"/models/{model}/drives", token, {"serial": "x" * 65_000})
 
+    withdraw = f"/models/{model}/gain-sets/1/withdraw"
+    expect(400, withdraw, token, {"reason": "x" * 65_000})
+    reason = "\U0001f50c" * 500
+    assert expect(200, withdraw, token, {"reason": reason})["withdrawn_reason"] == reason
+    expect(404, f"/models/{model}/gain-sets/{2**63 - 1}/release", token, {})
+
 
 def check_racing_uploads_and_revocation(token):
     drive, key = new_model_and_drive(token, "raced")
@@ -163,6 +170,45 @@ def check_racing_registrations(token):
         assert sorted(statuses[first : first + 20]) == [201] + [409] * 19, statuses
 
 
+def check_stages_while_drives_poll(token):
+    """Each even version is tried and then withdrawn, and each odd one is tried and released."""
+    bench, bench_key = new_model_and_drive(token, "polled")
+    field = expect(201, "/models/polled/drives", token, {"serial": "field"})["id"]
+    field_key = expect(201, f"/drives/{field}/key", token, {"password": PASSWORD})["key"]
+    sets, sent = "/models/polled/gain-sets", proposal(16, 15, "0.25", "0.5", 1, 1)
+    expect(201, sets, token, sent)
+    withdrawn, may_be_released, done = set(), {1}, threading.Event()
+
+    def poll(n):
+        key = [bench_key, field_key][n % 2]
+        while not done.is_set():
+            gone = withdrawn.copy()
+            version = expect(200, "/gains", key, copy=n // 2 % 2)["version"]
+            assert version not in gone and (key == bench_key or version in may_be_released)
+
+    with ThreadPoolExecutor(16) as pool:
+        polls = [pool.submit(poll, n) for n in range(16)]
+        try:
+            for version in range(2, 42):
+                expect(200, f"/drives/{bench}/bench", token, {"bench": False})
+                expect(201, sets, token, {**sent, "trial": True}, copy=1)
+                assert expect(409, f"{sets}/{version}/release", token, {})["code"] == "not_tried"
+                expect(200, f"/drives/{bench}/bench", token, {"bench": True}, copy=1)
+                assert expect(200, "/gains", bench_key)["version"] == version
+                listed = expect(200, "/models/polled/drives", token, copy=1)["items"]
+                assert listed[0]["fetched_version"] == version, listed
+                if version % 2:
+                    may_be_released.add(version)
+                    expect(200, f"{sets}/{version}/release", token, {}, copy=1)
+                else:
+                    expect(200, f"{sets}/{version}/withdraw", token, {"reason": "rings"})
+                    withdrawn.add(version)
+        finally:
+            done.set()
+    for finished in polls:
+        finished.result()
+
+
 def main():
     settings = {**os.environ, "ADMIN_NAME": "admin", "ADMIN_PASSWORD": PASSWORD}
     servers = [
@@ -177,6 +223,7 @@ def main():
         check_largest_inputs(token)
         check_racing_uploads_and_revocation(token)
         check_racing_registrations(token)
+        check_stages_while_drives_poll(token)
     finally:
         for server in servers:
             server.terminate()
