@@ -182,7 +182,9 @@ fn add_version(
   set: GainSet,
   is_trial: Bool,
 ) -> Version {
-  claim if succeeds { result.model.value == model and result.set == set }
+  claim if succeeds {
+    result.model.value == model and result.set == set and result.history.is_trial == is_trial
+  }
 
   // The result is the row that the database gave back, and not a copy of what it was given.
   claim if succeeds {
@@ -200,7 +202,7 @@ fn add_version(
   saved = row.required(
     tx.one<Version>("select * from {sets} where model = {model} and version = {version}")
   )
-  if saved.model.value != model or saved.set != set {
+  if saved.model.value != model or saved.set != set or saved.history.is_trial != is_trial {
     fail error.other("the database didn't store a gain set as it was given")
   }
 
@@ -293,8 +295,8 @@ fn show_version(engineer: Engineer, model: Str, version: Int) -> Staged {
 }
 
 // A fetch locks its drive before it picks a set, so that drive's fetches are recorded in the order
-// that their sets were picked. At read committed it never conflicts with another request, and only
-// waits for one about the same drive.
+// that their sets were picked. It's at read committed, so that it waits for another request where a
+// serializable one would fail, or make that one fail.
 fn newest_version(caller: SignedIn<Text>, request: Request) -> Published {
   // A set is only sent to a drive that's in service. It's one stored version of that drive's model,
   // which isn't withdrawn, and has been released unless the drive is on the bench.
@@ -315,6 +317,18 @@ fn newest_version(caller: SignedIn<Text>, request: Request) -> Published {
       }
     }
   }
+
+  // What's sent has been recorded for this drive, and a set is only marked as tried by a bench
+  // drive.
+  claim if succeeds and request.method != "HEAD" {
+    any access.key_holder returned found {
+      any access.record_fetch(_, drive, version, _) returned _ {
+        drive.id == found.drive_id and version == result.version
+      }
+    }
+  }
+
+  claim before access.record_fetch(_, drive, _, is_trial) { drive.bench or not is_trial }
 
   holder = access.key_holder(caller)
   db.beside_the_request(() => db.read_committed(tx => {
