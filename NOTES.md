@@ -1,7 +1,7 @@
 # Notes
 
 ## Open questions about the spec
-None.
+- **Should releasing a version that's already released get 200, even if a higher one is released too, or no bench drive was ever sent it?** The ticket could be read as giving 409 `superseded` or `not_tried`. We say 200, since nothing changes and a retry shouldn't fail.
 
 ## Rules that must always hold
 1. No drive is given a gain set whose integrator could overflow a signed 32-bit accumulator at the declared error and step count.
@@ -30,7 +30,6 @@ None.
 - A model's name has 1 to 100 ASCII letters, digits, dots, dashes and underscores, and starts with a letter or digit. Two names can't differ only by case, and a path has to spell one exactly. A model is never renamed or removed.
 - Each model's versions count up from 1 with no gaps. A gap that another program left before the database refused them stays, and counting goes on from the greatest version. To go back to older gains, withdraw the later versions, or publish those gains again as a new one.
 - The version number says which set is newer. For uploads at the same moment, `published_at` can be slightly out of order.
-- Releasing a version whose stage is already `released` gets 200, even if a higher one is released too, or no bench drive was ever sent it.
 - An upload whose `trial` is null gets 400, so that a script's missing value doesn't release a set to every drive.
 - A withdrawal's reason is stored as it was typed. It can't have U+0000, which Postgres can't store.
 - The bound is on the integer that the drive stores, which is the integral gain times 2^fraction_bits. Firmware that shifts each product down before adding it has more room than the registry allows.
@@ -47,5 +46,5 @@ None.
 - Twins are drives in service that are the same unit, as an earlier release or another program may have stored. They keep their serials and their keys. Revoking one revokes them all in one step, and replies with the one that was named.
 - Revoking a drive that's already revoked changes nothing. So a twin isn't cut off if its unit was revoked while serials were compared exactly, since the unit may have been registered again on purpose. To cut it off, revoke a twin that's still in service.
 - Each twin has its own `bench` and its own last fetch. A revoked drive keeps the `bench` that it had, and its unit's new drive starts off the bench, with no fetch.
-- A set counts as sent once its fetch is recorded, which is just before the reply goes out. `HEAD /gains` sends no set, so it records nothing.
+- `HEAD /gains` sends no set, so it isn't recorded as a fetch, and doesn't make a trial tried.
 - Other programs that write to the database are trusted. README.md says what they could do.
