@@ -121,7 +121,7 @@ The registry knows what it sent, and not what arrived. A fetch is recorded just 
 - A rejection has the exact worst case, and lists each of the upload's problems once, and no other. Its `nearest` values are the format's closest on each side, and a side is only left out if the format has none there. Either value fits the format if it's copied into the next upload.
 - The row that an upload gives to the database has just the proposed set, the model in its path, the engineer who sent it and whether it's a trial. A rejected upload adds no version.
 - A drive's fetch only returns a set if the row of its key's drive was read for that request, and wasn't revoked. Every field that it's sent, including `model` and `version`, is that of one stored version. That its key gets no set from an engineer's route is only tested.
-- A fetch only returns a set after giving the database that version to record for the key's drive, unless it's a `HEAD`. It only asks for a set to be marked as tried if the drive's row says that it's on the bench. What those statements store is only tested.
+- A fetch only returns a set after it has asked for that version to be recorded for the key's drive, unless it's a `HEAD`. What's then stored, including which trials are marked as tried, is only tested.
 - Every route but `POST /login` and `GET /healthz` needs a session or a key.
 
 The proofs start at a gain's text, and stop at the values that are handed to the JSON and SQL libraries. They take the libraries' own claims on trust, and can't see what a statement does. They don't say that a request succeeds, so that's tested.
