@@ -1,16 +1,17 @@
 # Notes
 
 ## Open questions about the spec
-- **Should releasing a version that's already released get 200, even if a higher one is released too, or no bench drive was ever sent it?** The ticket could be read as giving 409 `superseded` or `not_tried`. We say 200, since nothing changes and a retry shouldn't fail.
+- **What should a drive get if it's held at a withdrawn version, or at a trial while it's off the bench?** The ticket says that a held version is sent, on the bench or not, but rules 12 and 13 forbid those two, and rule 17 forbids any other version. We keep all three: the drive stays held, and its fetch gets 404. Its `due_version` is null, so it's behind if it has ever fetched, even if that was the version that it's held at.
+- **Should such a hold be refused when it's asked for?** The ticket allows any version of the drive's model, so we say 200. The reply's `due_version` is null.
 
 ## Rules that must always hold
 1. No drive is given a gain set whose integrator could overflow a signed 32-bit accumulator at the declared error and step count.
 2. The gains that a drive gets are exactly those that the engineer wrote. Nothing is rounded, clamped or wrapped to fit the format.
 3. A safe set is never rejected, and a rejection gives the exact worst-case value, however large it is.
 4. A published version never changes or disappears. Only its stage moves on, and its release and its withdrawal are each recorded once.
-5. A drive gets the newest set for its own model, and never another model's. That's the highest version that's released, or for a bench drive, the highest that's released or a trial.
+5. A drive gets the newest set for its own model, and never another model's. That's the highest version that's released, or for a bench drive, the highest that's released or a trial. For a held drive it's the version that it's held at, or none if rule 12 or 13 forbids that.
 6. A revoked drive gets nothing.
-7. Only engineers publish, release or withdraw sets, and register, bench or revoke drives.
+7. Only engineers publish, release or withdraw sets, and register, bench, hold or revoke drives.
 8. Whoever runs the server can shut out any account, even an admin's.
 9. A drive's `key_made_by` is whoever made the key that works for it now.
 10. Registering never puts a unit in service a second time.
@@ -20,6 +21,8 @@
 14. A trial is never released unless a bench drive has been sent it.
 15. A drive's `fetched_version` is the last set that it was sent.
 16. Fetches at the same time don't fail each other, or an engineer's request.
+17. A fetch that starts while a drive is held never gets any version but the one that it's held at.
+18. Holding one drive doesn't change what any other drive is sent.
 
 ## Other rules
 - Every engineer may publish for every model, and manage every drive. An admin is an engineer too.
@@ -31,6 +34,7 @@
 - Each model's versions count up from 1 with no gaps. A gap that another program left before the database refused them stays, and counting goes on from the greatest version. To go back to older gains, withdraw the later versions, or publish those gains again as a new one.
 - The version number says which set is newer. For uploads at the same moment, `published_at` can be slightly out of order.
 - An upload whose `trial` is null gets 400, so that a script's missing value doesn't release a set to every drive.
+- Releasing a version that's already released gets 200 and changes nothing, even if a higher one is released too, or no bench drive was ever sent it.
 - A withdrawal's reason is stored as it was typed. It can't have U+0000, which Postgres can't store.
 - The bound is on the integer that the drive stores, which is the integral gain times 2^fraction_bits. Firmware that shifts each product down before adding it has more room than the registry allows.
 - A gain may be negative, and is bounded by its magnitude. So a product of exactly -2^31 is rejected.
@@ -45,6 +49,7 @@
 - Registering a unit that's in service gets 409 `serial_taken`. README.md says which serials name the same unit. A revoked unit can be registered again, as a new drive with a new key.
 - Twins are drives in service that are the same unit, as an earlier release or another program may have stored. They keep their serials and their keys. Revoking one revokes them all in one step, and replies with the one that was named.
 - Revoking a drive that's already revoked changes nothing. So a twin isn't cut off if its unit was revoked while serials were compared exactly, since the unit may have been registered again on purpose. To cut it off, revoke a twin that's still in service.
-- Each twin has its own `bench` and its own last fetch. A revoked drive keeps the `bench` that it had, and its unit's new drive starts off the bench, with no fetch.
+- Each twin has its own `bench`, its own hold and its own last fetch. A revoked drive keeps the `bench` and the `held_version` that it had, and its unit's new drive starts off the bench, with no hold and no fetch.
+- A hold whose `version` is missing or isn't an integer or null gets 400 before the drive is looked up. Whether the model has that version is checked last, after the 404 and the 409.
 - `HEAD /gains` sends no set, so it isn't recorded as a fetch, and doesn't make a trial tried.
 - Other programs that write to the database are trusted. README.md says what they could do.
