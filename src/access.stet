@@ -64,7 +64,7 @@ pub fn drives(_: Engineer) -> sql.Writable<Drives, sql.Everyone> { Drives.rows()
 pub fn last_fetches(_: Engineer) -> sql.Rows<LastFetches> { LastFetches.rows().read_only() }
 pub fn tried_sets(_: Engineer) -> sql.Rows<TriedSets> { TriedSets.rows().read_only() }
 
-// The highest of these is what such a drive is due.
+// The highest of these is what such a drive is due, unless it's held.
 pub fn sendable_sets(_: Engineer, model: Str, is_on_bench: Bool) -> sql.Rows<GainSets> {
   sendable(model, is_on_bench)
 }
@@ -87,9 +87,14 @@ pub fn key_holder(caller: SignedIn<Text>) -> KeyHolder {
 }
 
 // A drive that isn't revoked. Only `admit_drive` makes one, from the caller's own row.
-pub type Drive { pub readonly id: Int, pub readonly model: Text, pub readonly bench: Bool }
+pub type Drive {
+  pub readonly id: Int,
+  pub readonly model: Text,
+  pub readonly bench: Bool,
+  pub readonly held_version: Int?,
+}
 
-data DriveRow is Row { id: Int, model: Text, bench: Bool, revoked_at: Moment? }
+data DriveRow is Row { id: Int, model: Text, bench: Bool, held_version: Int?, revoked_at: Moment? }
 
 // Locks the drive's row until the commit. Fails with 401 for a revoked drive.
 pub fn admit_drive(edit tx: Tx, holder: KeyHolder) -> Drive {
@@ -116,13 +121,17 @@ pub fn admit_drive(edit tx: Tx, holder: KeyHolder) -> Drive {
   }
 
   if row.revoked_at is not none { fail revoked() }
-  Drive { id, model: row.model, bench: row.bench }
+  Drive { id, model: row.model, bench: row.bench, held_version: row.held_version }
 }
 
 fn revoked() -> error.Error { error.new(401, "this drive is revoked") }
 
-// This is all that a drive can read.
-pub fn own_gain_sets(drive: Drive) -> sql.Rows<GainSets> { sendable(drive.model, drive.bench) }
+// This is all that a drive can read. A hold only narrows it, so it can't bring back a withdrawn
+// set, or take a trial off the bench.
+pub fn own_gain_sets(drive: Drive) -> sql.Rows<GainSets> {
+  sets = sendable(drive.model, drive.bench)
+  if drive.held_version is some(held) { sets.where("version = {held}") } else { sets }
+}
 
 // This is all that a drive can write. `now()` would be from before the wait for the drive's lock.
 pub fn record_fetch(edit tx: Tx, drive: Drive, version: Int, is_trial: Bool) {

@@ -182,5 +182,14 @@ pub Migrations is db.Schema {
           select 1 from tried_set tried where tried.model = new.model and tried.version = new.version)
         """,
     ),
+    // An older build would send a held drive each new release, so it mustn't start.
+    db.step(
+      "add_drive_hold",
+      """
+        alter table drive
+          add column held_version bigint,
+          add constraint held_version_exists foreign key (model, held_version) references gain_set
+        """,
+    ).block_rollback(),
   ]
 }

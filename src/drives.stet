@@ -1,4 +1,4 @@
-// Engineers register drives, give each a key, put them on the bench, and revoke them.
+// Engineers register drives, give each a key, put them on the bench, hold them, and revoke them.
 import error
 import format { Flat }
 import json { Json }
@@ -20,7 +20,8 @@ import ./models
 pub fn add_routes(edit router: http.Router<Text>) {
   router.change("POST /models/:model/drives", register)
   router.read("GET /models/:model/drives", list_drives)
-  router.change_after("POST /drives/:id/bench", read_key, set_bench)
+  router.change_after("POST /drives/:id/bench", read_placement, set_bench)
+  router.change_after("POST /drives/:id/hold", read_hold, set_hold)
   router.change("POST /drives/:id/revoke", revoke)
 
   // A key is never stored, so a retry can't be sent the same one. It gets a new one.
@@ -48,6 +49,7 @@ data Drive is Row {
   serial: Text,
   revoked_at: Moment?,
   bench: Bool,
+  held_version: Int?,
 }
 
 Drive is Json { writes_null = true }
@@ -59,8 +61,12 @@ fn statuses(engineer: Engineer, model: Str) -> sql.Rows<Status> {
   for_bench = access.sendable_sets(engineer, model, is_on_bench: true)
   for_others = access.sendable_sets(engineer, model, is_on_bench: false)
   """
-    select id, model, serial, revoked_at, bench, fetched_version, fetched_at,
+    select id, model, serial, revoked_at, bench, held_version, fetched_version, fetched_at,
       case when revoked_at is not null then null
+        when held_version is not null and bench
+          then (select version from {for_bench} where version = drive.held_version)
+        when held_version is not null
+          then (select version from {for_others} where version = drive.held_version)
         when bench then (select max(version) from {for_bench})
         else (select max(version) from {for_others})
       end as due_version
@@ -180,7 +186,7 @@ data Placement is Json { bench: Bool }
 data BenchChange { id: Int, bench: Bool, key: api_keys_sql.Key? }
 
 // The reply shows who made the drive's key, which can't be read in the transaction.
-fn read_key(_: Engineer, take _key: http.CallKey, id: Int, wanted: Placement) -> BenchChange {
+fn read_placement(_: Engineer, take _key: http.CallKey, id: Int, wanted: Placement) -> BenchChange {
   BenchChange { id, bench: wanted.bench, key: active_key(id) }
 }
 
@@ -188,6 +194,30 @@ fn set_bench(engineer: Engineer, edit tx: Tx, change: BenchChange) -> DriveView 
   drive = lock_in_service(engineer, edit tx, change.id)
   tx.must_change(
     "update {access.drives(engineer)} set bench = {change.bench} where id = {change.id}"
+  )
+  drive.status(engineer, edit tx).view(change.key)
+}
+
+// Null lifts the hold, so a `version` that's left out has to be told apart from that.
+data Hold is Json { version: Int?? }
+data HoldChange { id: Int, version: Int?, key: api_keys_sql.Key? }
+
+fn read_hold(_: Engineer, take _key: http.CallKey, id: Int, wanted: Hold) -> HoldChange {
+  version = error.check_field("version", wanted.version, "is needed")
+  HoldChange { id, version, key: active_key(id) }
+}
+
+// The version may be at any stage. Whether it can be sent is decided at each fetch.
+fn set_hold(engineer: Engineer, edit tx: Tx, change: HoldChange) -> DriveView {
+  drive = lock_in_service(engineer, edit tx, change.id)
+  if change.version is some(version) {
+    sets = access.gain_sets(engineer).where("model = {drive.model.value}")
+    found = tx.one<Int>("select version from {sets} where version = {version}")
+    _ = error.check_field("version", found, "must be null or a version of the drive's model")
+  }
+
+  tx.must_change(
+    "update {access.drives(engineer)} set held_version = {change.version} where id = {change.id}"
   )
   drive.status(engineer, edit tx).view(change.key)
 }

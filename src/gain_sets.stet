@@ -345,13 +345,22 @@ fn newest_version(caller: SignedIn<Text>, request: Request) -> Published {
 fn due_version(edit tx: Tx, drive: access.Drive) -> Version {
   stored = tx.one<Version>(
     "select * from {access.own_gain_sets(drive)} order by version desc limit 1"
-  ) else fail error.not_found("this drive's model has no gain set yet")
+  ) else fail nothing_due(drive)
 
   // A proof can't see which rows a statement picks, so the row is tested here.
   if stored.model.value != drive.model
-      or not stages.may_be_sent(stored.history.stage(), drive.bench) {
+      or not stages.may_be_sent(stored.history.stage(), drive.bench)
+      or (drive.held_version is some(held) and stored.version != held) {
     fail error.other("the database returned a version that isn't for this drive")
   }
 
   stored
+}
+
+fn nothing_due(drive: access.Drive) -> error.Error {
+  if drive.held_version is none {
+    return error.not_found("this drive's model has no gain set yet")
+  }
+
+  error.not_found("this drive is held at a version that's withdrawn or isn't released")
 }

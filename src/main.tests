@@ -737,6 +737,7 @@ test "a drive shows who made the key that works for it, and nothing of the key" 
         .put("serial", "É1")
         .put("revoked_at", json.Tree.null)
         .put("bench", false)
+        .put("held_version", json.Tree.null)
         .put("key_made_by", id_of(admin, "ann"))
         .put("key_made_at", first.text_at("items.0.key_made_at"))
         .put("due_version", 1)
@@ -1575,6 +1576,103 @@ fn pages(engineer: TestClient, path: Str) -> List<Reply> {
   }
 }
 
+// ## Holds
+
+fn hold(engineer: TestClient, id: Int, version: Int?) -> Reply {
+  engineer.post("/drives/{id}/hold", "\{\"version\":{json.encode(version)}}")
+}
+
+// A drive's `held_version`, `due_version` and `fetched_version`. `at` is where it is in a list.
+fn standing(shown: Reply, at: Str = "") -> Text {
+  ["held", "due", "fetched"].map(kind => shown.json_at("{at}{kind}_version")).join(" ")
+}
+
+test "a held drive is sent its version until the hold is lifted, and its twin isn't held" {
+  with_server(() => {
+    ann = engineer_with_sets()
+    (id, drive) = new_drive(ann, "mx")
+    run_sql("insert into drive values (100, 'mx', 'sn 1')")
+    twin = with_key(ask_for_key(ann, 100))
+
+    held = hold(ann, id, 1)
+    expect standing(held) == "1 1 null" and not shows_no_key(held)
+    expect ann.get("/models/mx/drives").json_at("items.0") == held.body
+    _ = publish(ann, "mx")
+    expect fetch(drive) == 1 and fetch(twin) == 2
+    expect standing(hold(ann, id, none)) == "null 2 1" and fetch(drive) == 2
+  })
+}
+
+test "a drive that's held at a withdrawn version gets no set, and stays held" {
+  with_server(() => {
+    ann = engineer_with_sets()
+    for _ in 0..2 { _ = publish(ann, "mx") }
+    (id, drive) = new_drive(ann, "mx")
+    _ = set_bench(ann, id, each(false, true))
+    expect hold(ann, id, 2).status() == 200 and fetch(drive) == 2
+
+    expect withdraw(ann, "mx", 2).status() == 200
+    refused = drive.get("/gains")
+    expect refused.status() == 404 and refused.text_at("error").contains("held")
+    expect standing(ann.get("/models/mx/drives"), "items.0.") == "2 null 2" and behind(ann) == [id]
+
+    expect standing(hold(ann, id, 1)) == "1 1 2" and fetch(drive) == 1
+    expect standing(hold(ann, id, 2)) == "2 null 1" and fetch(drive) is none
+  })
+}
+
+test "a drive that's held at a trial only gets it on the bench, or once it's released" {
+  with_server(() => {
+    ann = engineer_with_sets()
+    for _ in 0..2 { _ = publish_trial(ann, "mx") }
+    (id, drive) = new_drive(ann, "mx")
+    expect standing(hold(ann, id, 2)) == "2 null null" and fetch(drive) is none
+    expect is_conflict(release(ann, "mx", 2), "not_tried")
+
+    expect standing(set_bench(ann, id, true)) == "2 2 null" and fetch(drive) == 2
+    expect standing(set_bench(ann, id, false)) == "2 null 2" and fetch(drive) is none
+    expect is_conflict(release(ann, "mx", 3), "not_tried")
+    expect release(ann, "mx", 2).status() == 200 and fetch(drive) == 2
+  })
+}
+
+test "a hold has to name a version of the drive's own model, or be null" {
+  with_server(() => {
+    ann = engineer_with_sets()
+    _ = publish(ann, "vx")
+    id = register(ann, "mx", "SN 1").int_at("id")
+    held = hold(ann, id, 1)
+    for version in ["2", "-1", `"1"`, "true", "[1]", "9223372036854775807", "9223372036854775808"] {
+      expect is_bad(ann.post("/drives/{id}/hold", "\{\"version\":{version}}"), "version")
+    }
+
+    for body in ["", "null", `{"verison":null}`] {
+      expect ann.post("/drives/{id}/hold", body).status() == 400
+    }
+
+    expect breaks("held_version_exists", "update drive set held_version = 2")
+    expect ann.get("/models/mx/drives").json_at("items.0") == held.body
+
+    _ = revoke(ann, id)
+    expect is_conflict(hold(ann, id, 2), "revoked") and hold(ann, id + 1, 2).status() == 404
+    for named in [id, id + 1] {
+      expect is_bad(ann.post("/drives/{named}/hold", `{}`), "version")
+    }
+  })
+}
+
+test "a late retry doesn't lift a newer hold" {
+  with_server(() => {
+    ann = engineer_with_sets()
+    id = register(ann, "mx", "SN 1").int_at("id")
+    retrying = ann.with_header("idempotency-key", "k")
+    first = hold(retrying, id, none)
+    _ = hold(ann, id, 1)
+    expect hold(retrying, id, none).body == first.body
+    expect ann.get("/models/mx/drives").int_at("items.0.held_version") == 1
+  })
+}
+
 // ## Against a plain model
 
 type ModelName = mx | vx
@@ -1851,7 +1949,10 @@ test "nobody else can tell that a model has a new set" {
     (id, revoked) = new_drive(ann, "mx")
     _ = ann.post("/drives/{id}/revoke", "")
     outsiders = [revoked, new_drive(ann, "vx").1, new_drive(ann, "untuned").1, anonymous()]
-    for outsider in outsiders { expect set_bench(outsider, id, true).status() == 401 }
+    for outsider in outsiders {
+      expect set_bench(outsider, id, true).status() == 401 and hold(outsider, id, 1).status() == 401
+    }
+
     _ = worlds.secretly(owner: ann, outsiders, () => publish(ann, "mx", proposal(kp: "0.75")))
   })
 }
