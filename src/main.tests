@@ -1533,6 +1533,12 @@ test "a trial that's released and withdrawn at once ends up withdrawn" {
   })
 }
 
+// What earlier builds sent a drive for the version 2 that the tests of upgrades start with.
+const old_second_set: Text =
+  `{"model":"mx","version":2,"format":{"word_bits":16,"fraction_bits":15},"kp":"0.125","ki":"0.5",`
+    + `"kp_raw":4096,"ki_raw":16384,"max_error":2048,"steps":63,`
+    + `"published_by":"someone","published_at":"2026-01-01T00:00:00.000Z"}`
+
 test "versions from before there were stages are released, and no drive has fetched" {
   // These steps are those of the last release without stages.
   steps = database.Migrations.steps[..18]
@@ -1554,10 +1560,7 @@ test "versions from before there were stages are released, and no drive has fetc
       }
     }
 
-    expect with_key(ask_for_key(admin, 100, "admin")).get("/gains").body
-      == `{"model":"mx","version":2,"format":{"word_bits":16,"fraction_bits":15},"kp":"0.125","ki":"0.5",`
-        + `"kp_raw":4096,"ki_raw":16384,"max_error":2048,"steps":63,`
-        + `"published_by":"someone","published_at":"2026-01-01T00:00:00.000Z"}`
+    expect with_key(ask_for_key(admin, 100, "admin")).get("/gains").body == old_second_set
     listed = pages(admin, "/models/mx/drives?behind=true").map(ids_in)
     expect listed.map(ids => ids.size) == [100, 100, 49]
     expect listed.flat_map(ids => ids) == List.filled_by(250, i => i + 1).filter(id => id != 100)
@@ -1670,6 +1673,121 @@ test "a late retry doesn't lift a newer hold" {
     _ = hold(ann, id, 1)
     expect hold(retrying, id, none).body == first.body
     expect ann.get("/models/mx/drives").int_at("items.0.held_version") == 1
+  })
+}
+
+// ## From signing off to revoking
+
+// Model mx, with a drive H that gets held and a drive F that doesn't.
+data Plant { ann: TestClient, h_id: Int, h: TestClient, f: TestClient }
+
+fn Plant.upload(self, model: Str, version: Int, is_trial: Bool = false) {
+  body = with_trial("{is_trial}", proposal(kp_of(if model == "mx" { version } else { -version })))
+  expect publish(@ann, model, body).int_at("version") == version
+}
+
+fn Plant.shown(self) -> Reply { @ann.get("/models/mx/drives") }
+
+fn Plant.hold_where_it_is(self) {
+  expect are_null(@shown(), ["items.0.held_version", "items.1.held_version"])
+  before = @h.get("/gains")
+  expect before.int_at("version") == 2 and fetch(@f) == 2
+
+  held = hold(@ann, @h_id, 2)
+  expect held.status() == 200 and standing(held) == "2 2 2"
+  @upload("mx", 3)
+  expect fetch(@f) == 3 and @h.get("/gains").body == before.body
+  expect behind(@ann).is_empty()
+}
+
+fn Plant.move_the_hold(self) {
+  expect standing(hold(@ann, @h_id, 1)) == "1 1 2" and behind(@ann) == [@h_id]
+  expect @h.get("/gains").body == as_fetched(@ann.get("/models/mx/gain-sets/1"))
+  expect behind(@ann).is_empty()
+
+  before = @shown()
+  expect hold(@ann, @h_id, 1).status() == 200 and @shown().body == before.body
+  expect fetch(@f) == 3
+}
+
+fn Plant.refuse_bad_holds(self) {
+  before = @shown()
+  for body in [`{}`, `{"version":0}`, `{"version":1.5}`, `{"version":"two"}`, `{"version":5}`] {
+    expect is_bad(@ann.post("/drives/{@h_id}/hold", body), "version")
+  }
+
+  expect hold(@ann, 9_999, 1).status() == 404
+  refused = hold(@h, @h_id, 2)
+  expect refused.status() == 401 and refused.body == publish(@h, "mx").body
+  expect @shown().body == before.body and before.int_at("items.0.held_version") == 1
+}
+
+// H has a new key after this.
+fn Plant.bench_it_while_held(edit self) {
+  _ = set_bench(@ann, @h_id, true)
+  @upload("mx", 4, is_trial: true)
+  expect @shown().int_at("items.0.due_version") == 1 and fetch(@h) == 1
+  expect is_conflict(release(@ann, "mx", 4), "not_tried")
+
+  @h = with_key(ask_for_key(@ann, @h_id))
+  expect fetch(@h) == 1
+}
+
+fn Plant.lift_the_hold(self) {
+  expect standing(hold(@ann, @h_id, none)) == "null 4 1" and fetch(@h) == 4
+  expect hold(@ann, @h_id, none).status() == 200
+  _ = set_bench(@ann, @h_id, false)
+  expect fetch(@h) == 3
+}
+
+fn Plant.revoke_it_while_held(self) {
+  expect hold(@ann, @h_id, 2).status() == 200 and fetch(@h) == 2
+  revoked = revoke(@ann, @h_id)
+  expect standing(revoked) == "2 null 2" and @h.get("/gains").status() == 401
+  expect is_conflict(hold(@ann, @h_id, 1), "revoked")
+  expect is_conflict(hold(@ann, @h_id, none), "revoked")
+  expect @shown().json_at("items.0") == revoked.body
+  expect standing(register(@ann, "mx", "H")) == "null 3 null"
+}
+
+test "a drive is held, moved, benched, let go and revoked, while another moves on" {
+  with_server(() => {
+    ann = engineer_with_models()
+    (h_id, h) = new_drive(ann, "mx", "H")
+    var plant = Plant { ann, h_id, h, f: new_drive(ann, "mx", "F").1 }
+    for version in 1..=2 { plant.upload("mx", version) }
+    for version in 1..=5 { plant.upload("vx", version) }
+
+    plant.hold_where_it_is()
+    plant.move_the_hold()
+    plant.refuse_bad_holds()
+    plant.bench_it_while_held()
+    plant.lift_the_hold()
+    plant.revoke_it_while_held()
+  })
+}
+
+test "a drive from before there were holds isn't held, and a hold outlasts a restart" {
+  // These steps are those of the last release without holds.
+  steps = database.Migrations.steps[..29]
+  old_rows: Sql = """
+    insert into model values ('mx');
+    alter table gain_set drop constraint gain_set_published_by_fkey;
+    insert into gain_set
+    select 'mx', n, 16, 15, 2048 * n, 16384, 2048, 63, 'someone', '2026-01-01Z' from generate_series(1, 2) n;
+    insert into drive (model, serial) values ('mx', 'SN 1');
+    insert into last_fetch values (1, 2, now())
+    """
+  test_db.run(main, steps, settings: admin_settings(), inserts: [old_rows], () => {
+    admin = log_in("admin")
+    expect standing(admin.get("/models/mx/drives"), "items.0.") == "null 2 2"
+    drive = with_key(ask_for_key(admin, 1, "admin"))
+    expect drive.get("/gains").body == old_second_set
+
+    expect hold(admin, 1, 1).status() == 200
+    kill()
+    start([])
+    expect fetch(drive) == 1
   })
 }
 
