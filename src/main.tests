@@ -1924,6 +1924,8 @@ type RigStep =
   | release(Slot, Depth)
   | withdraw(Slot, Depth)
   | place(Slot, Bool)
+  | hold(Slot, Depth)
+  | lift(Slot)
   | retire(Slot)
 
 type RigSteps = List<RigStep> where it.size <= 24
@@ -1935,6 +1937,7 @@ data RigDrive {
   key: TestClient,
   model: ModelName,
   bench: Bool = false,
+  held: Int? = none,
   is_revoked: Bool = false,
   fetched: Int? = none,
 }
@@ -1943,6 +1946,12 @@ data PlainRig { ann: TestClient, drives: List<RigDrive>, sets: [List<RigSet>; 2]
 
 fn PlainRig.due(self, drive: RigDrive) -> Int? {
   if drive.is_revoked { return none }
+  if drive.held is some(version) {
+    stage = @sets[Int(drive.model)][version - 1].stage
+    if stage == "withdrawn" or (stage == "trial" and not drive.bench) { return none }
+    return version
+  }
+
   at = try @sets[Int(drive.model)].find_last_where(set => {
     set.stage == "released" or (drive.bench and set.stage == "trial")
   })
@@ -1989,6 +1998,18 @@ fn PlainRig.release(edit self, model: ModelName, depth: Depth) {
   }
 }
 
+fn PlainRig.hold(edit self, slot: Slot, version: Int?) {
+  reply = hold(@ann, @drives[slot].id, version)
+  if @drives[slot].is_revoked {
+    expect is_conflict(reply, "revoked")
+  } else if version is some(number) and number < 1 {
+    expect is_bad(reply, "version")
+  } else {
+    expect reply.status() == 200
+    @drives[slot].held = version
+  }
+}
+
 // Takes the step on both the server and the model. A step about a set is for its slot's model.
 fn PlainRig.act(edit self, step: RigStep) {
   match step {
@@ -2010,6 +2031,8 @@ fn PlainRig.act(edit self, step: RigStep) {
       expect set_bench(@ann, drive.id, bench).status() == if drive.is_revoked { 409 } else { 200 }
       if not drive.is_revoked { drive.bench = bench }
     }
+    :hold(slot, depth) => @hold(slot, @sets[Int(@drives[slot].model)].size - depth)
+    :lift(slot) => @hold(slot, none)
     :retire(slot) => {
       expect revoke(@ann, @drives[slot].id).status() == 200
       @drives[slot].is_revoked = true
@@ -2022,6 +2045,7 @@ fn PlainRig.check(self, model: ModelName) {
   listed = @ann.get("/models/{model.name}/drives")
   for i, drive in drives {
     expect listed.json_at("items.{i}.bench") == "{drive.bench}"
+    expect listed.json_at("items.{i}.held_version") == json.encode(drive.held)
     expect listed.json_at("items.{i}.due_version") == json.encode(@due(drive))
     expect listed.json_at("items.{i}.fetched_version") == json.encode(drive.fetched)
   }
@@ -2034,7 +2058,7 @@ fn PlainRig.check(self, model: ModelName) {
   expect stages.reversed() == @sets[Int(model)].map(set => set.stage)
 }
 
-test "after any steps, each stage, fetch and drive that's behind is as a plain model says" (
+test "after any steps, each stage, hold, fetch and drive that's behind is as a plain model says" (
   steps: RigSteps,
 ) {
   set_time_limit(5m)
@@ -2139,6 +2163,72 @@ test "a fetch that overlaps leaving the bench doesn't get a trial that came afte
       expect replies[1].int_at("version") < replies[0].int_at("version")
       expect last_fetch(ann).0 == replies[1].int_at("version")
     }
+  })
+}
+
+test "a fetch that overlaps a hold doesn't get a release that came after it" {
+  with_server(() => {
+    ann = engineer_with_sets()
+    _ = publish(ann, "mx")
+    (id, drive) = new_drive(ann, "mx")
+    var held_in_time = Set<Bool>()
+    for round in 0..20 {
+      newest = hold(ann, id, none).int_at("due_version")
+      replies = tasks.map_index(2, i => {
+        if i == 0 {
+          expect hold(ann, id, 1).status() == 200
+          return publish(ann, "mx")
+        }
+
+        wait(2ms * round)
+        drive.get("/gains")
+      })
+
+      sent = replies[1].int_at("version")
+      held_in_time.add(sent == 1)
+      expect (sent == 1 or sent == newest) and last_fetch(ann).0 == sent
+      expect fetch(drive) == 1
+    }
+
+    expect held_in_time.size == 2
+  })
+}
+
+test "a drive whose hold two engineers move at once is never let go in between" {
+  with_server(() => {
+    engineers = [engineer_with_sets(), new_engineer("bob")]
+    ann = engineers[0]
+    for _ in 0..3 { _ = publish(ann, "mx") }
+    ((id, held), (_, free)) = (new_drive(ann, "mx"), new_drive(ann, "mx", "SN 2"))
+    for _ in 0..5 {
+      _ = hold(ann, id, 3)
+      _ = tasks.map_index(12, i => {
+        if i < 2 {
+          expect hold(engineers[i], id, i + 1).int_at("held_version") == i + 1
+        } else {
+          wait(4ms * (i - 2))
+          expect held.get("/gains").int_at("version") <= 3 and fetch(free) == 4
+        }
+      })
+
+      last = ann.get("/models/mx/drives").int_at("items.0.held_version")
+      expect last <= 2 and fetch(held) == last
+    }
+  })
+}
+
+test "whatever fails, a hold that was acknowledged holds, and a drive gets the hold that's shown" {
+  set_time_limit(5m)
+  with_server(() => {
+    ann = engineer_with_sets()
+    for _ in 0..2 { _ = publish(ann, "mx") }
+    (id, drive) = new_drive(ann, "mx")
+    _ = hold(ann, id, 2)
+
+    moved = simulate(() => hold(ann, id, 1))
+    shown = ann.get("/models/mx/drives").int_at("items.0.held_version")
+    if moved.end is :status(200) { expect shown == 1 }
+    expect shown <= 2 and fetch(drive) == shown
   })
 }
 
@@ -2294,17 +2384,19 @@ test "no route shows a drive another model's data, or lets it do an engineer's w
   access_test.run(with_server, set_up_model, [:shared_table("last_fetch")], read_rows: test_db.rows)
 }
 
-// The search replays parts of this, and so reaches trials that can be released.
+// The search replays parts of this, and so reaches trials that can be released, and held drives.
 fn set_up_bench(name: Str) -> Customer {
   customer = set_up_model(name)
   (engineer, drive) = (customer.staff[1], customer.people[0])
-  _ = set_bench(engineer, ids_in(engineer.get("/models/{name}/drives"))[0], true)
+  id = ids_in(engineer.get("/models/{name}/drives"))[0]
+  _ = set_bench(engineer, id, true)
   for _ in 0..2 {
     version = publish_trial(engineer, name).int_at("version")
     expect fetch(drive) == version
   }
 
   expect release(engineer, name, 3).status() == 200
+  expect hold(engineer, id, 4).status() == 200
   customer
 }
 
