@@ -123,7 +123,7 @@ def check_verdicts(token):
 
 def check_largest_inputs(token):
     model = "m" * 100
-    _, key = new_model_and_drive(token, model)
+    drive, key = new_model_and_drive(token, model)
     huge, tiny = "9" * 200 + "e999", "-0." + "9" * 199 + "e-999"
     for kp, ki in [(huge, huge), (tiny, tiny), ("-0.5", "-0.5"), ("-0.5", "0")]:
         check_upload(token, model, key, proposal(64, 64, kp, ki, MAX_COUNT, MAX_COUNT))
@@ -139,6 +139,10 @@ def check_largest_inputs(token):
     reason = "\U0001f50c" * 500
     assert expect(200, withdraw, token, {"reason": reason})["withdrawn_reason"] == reason
     expect(404, f"/models/{model}/gain-sets/{2**63 - 1}/release", token, {})
+
+    for version in [2**63 - 1, -(2**63), 10**4000, "9" * 65_000]:
+        assert expect(400, f"/drives/{drive}/hold", token, {"version": version})["field"] == "version"
+    expect(404, f"/drives/{2**63 - 1}/hold", token, {"version": 1})
 
 
 def check_racing_uploads_and_revocation(token):
@@ -209,6 +213,38 @@ def check_stages_while_drives_poll(token):
         finished.result()
 
 
+def check_holds_while_drives_poll(token):
+    """The hold moves up one version at a time, and the newest release stays ahead of it."""
+    held, held_key = new_model_and_drive(token, "signed-off")
+    free = expect(201, "/models/signed-off/drives", token, {"serial": "free"})["id"]
+    free_key = expect(201, f"/drives/{free}/key", token, {"password": PASSWORD})["key"]
+    sets, sent = "/models/signed-off/gain-sets", proposal(16, 15, "0.25", "0.5", 1, 1)
+    for _ in range(3):
+        expect(201, sets, token, sent)
+    expect(200, f"/drives/{held}/hold", token, {"version": 1})
+    asked, answered, done = 1, 1, threading.Event()
+
+    def poll(copy):
+        while not done.is_set():
+            at_start = answered
+            assert at_start <= expect(200, "/gains", held_key, copy=copy)["version"] <= asked
+            assert expect(200, "/gains", free_key, copy=copy)["version"] >= at_start + 2
+
+    with ThreadPoolExecutor(16) as pool:
+        polls = [pool.submit(poll, n % 2) for n in range(16)]
+        try:
+            for version in range(2, 42):
+                expect(201, sets, token, sent)
+                asked = version
+                expect(200, f"/drives/{held}/hold", token, {"version": version}, copy=version % 2)
+                answered = version
+                assert expect(200, "/gains", held_key, copy=1 - version % 2)["version"] == version
+        finally:
+            done.set()
+    for finished in polls:
+        finished.result()
+
+
 def main():
     settings = {**os.environ, "ADMIN_NAME": "admin", "ADMIN_PASSWORD": PASSWORD}
     servers = [
@@ -224,6 +260,7 @@ def main():
         check_racing_uploads_and_revocation(token)
         check_racing_registrations(token)
         check_stages_while_drives_poll(token)
+        check_holds_while_drives_poll(token)
     finally:
         for server in servers:
             server.terminate()
