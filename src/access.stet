@@ -108,6 +108,7 @@ pub fn admit_drive(edit tx: Tx, holder: KeyHolder) -> Drive {
         and row.revoked_at is none
         and row.model == result.model
         and row.bench == result.bench
+        and row.held_version == result.held_version
     }
   }
 

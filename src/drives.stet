@@ -203,6 +203,9 @@ data Hold is Json { version: Int?? }
 data HoldChange { id: Int, version: Int?, key: api_keys_sql.Key? }
 
 fn read_hold(_: Engineer, take _key: http.CallKey, id: Int, wanted: Hold) -> HoldChange {
+  // Only a null lifts a hold, and never a `version` that's left out.
+  claim if succeeds { result.id == id and wanted.version == some(result.version) }
+
   version = error.check_field("version", wanted.version, "is needed")
   HoldChange { id, version, key: active_key(id) }
 }

@@ -318,6 +318,17 @@ fn newest_version(caller: SignedIn<Text>, request: Request) -> Published {
     }
   }
 
+  // A held drive is sent no version but the one that it's held at.
+  claim if succeeds {
+    any access.key_holder(asked) returned found {
+      any access.admit_drive(_, admitted) returned drive {
+        asked.id == caller.id
+          and admitted.drive_id == found.drive_id
+          and (drive.held_version is none or drive.held_version == result.version)
+      }
+    }
+  }
+
   // What's sent has been recorded for this drive, and a set is only marked as tried by a bench
   // drive.
   claim if succeeds and request.method != "HEAD" {
