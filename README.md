@@ -1,6 +1,6 @@
 # Drive Tuning Registry
 
-An HTTP service on Postgres that stores versioned current-loop gain sets for motor drives. Engineers publish sets for each drive model, and each drive fetches its model's newest set with its own key. A set can be tried on bench drives before it's released, and withdrawn if it's bad. A set is accepted only if both gains fit their fixed-point format exactly, and the integrator can't overflow a signed 32-bit accumulator.
+An HTTP service on Postgres that stores versioned current-loop gain sets for motor drives. Engineers publish sets for each drive model, and each drive fetches its model's newest set with its own key. A set can be tried on bench drives before it's released, and withdrawn if it's bad, and a drive can be held at one version. A set is accepted only if both gains fit their fixed-point format exactly, and the integrator can't overflow a signed 32-bit accumulator.
 
 ## Running it
 `stet build` writes the program to tmp/main. It needs Postgres 14 or later, and creates its own tables. Several copies can share one database.
@@ -14,6 +14,8 @@ The ADMIN settings add an admin, once for each name. To replace an admin who has
 The server listens on 127.0.0.1:8080 unless you set HOST and PORT, and HOSTS lists the names that it answers to.
 
 **When you upgrade from a build without stages, stop the older copies before the first trial or withdrawal.** One that's still serving would send those sets to every drive, and it records no fetches. It can't be started again once the database is upgraded. Every stored version counts as released at once, no drive is on the bench, and each shows no fetch until its next one.
+
+**When you upgrade from a build without holds, stop the older copies before the first hold.** One that's still serving would send a held drive its model's newest set. It can't be started again either. No stored drive is held.
 
 ## Using it
 Log in, add a model, and publish a set:
@@ -57,7 +59,7 @@ The other problems are `kp_not_representable` and `ki_not_representable`. Those 
 
 | Route | Who | What it does |
 |-|-|-|
-| `GET /gains` | A drive | Returns its model's newest set, or 404 if there's none. A revoked drive gets 401 |
+| `GET /gains` | A drive | Returns its newest set, or 404 if there's none. A revoked drive gets 401 |
 | `POST /models`, `GET /models` | Engineers | Adds a model by `name`, or lists them |
 | `POST /models/:model/gain-sets` | Engineers | Publishes the next version. Send an `Idempotency-Key` header, so that a retry doesn't publish twice |
 | `GET /models/:model/gain-sets`, `…/:version` | Engineers | Lists the versions, newest first, or returns one |
@@ -65,6 +67,7 @@ The other problems are `kp_not_representable` and `ki_not_representable`. Those 
 | `POST /models/:model/gain-sets/:version/withdraw` | Engineers | Takes a `reason` of 1 to 500 characters, and withdraws a version for good |
 | `POST /models/:model/drives`, `GET` the same | Engineers | Registers a drive by `serial`, or lists them. With `?behind=true`, it lists only those that are behind |
 | `POST /drives/:id/bench` | Engineers | Takes a boolean `bench`, and puts a drive on the bench or takes it off. A revoked drive gets 409 `revoked` |
+| `POST /drives/:id/hold` | Engineers | Takes a `version` of the drive's model, and holds the drive at it. Null lifts the hold. A revoked drive gets 409 `revoked` |
 | `POST /drives/:id/key` | Engineers | Takes your `password`, and makes a key that's shown once. The drive's last key stops working |
 | `POST /drives/:id/revoke` | Engineers | Revokes a drive for good, along with any other that's in service as the same unit |
 | `POST /login` | Anyone | Takes a `name` and `password`, and returns a token that lasts 12 hours |
@@ -93,9 +96,9 @@ If it turns out to be bad, withdraw it, and see which drives haven't caught up:
     curl $api/models/mx-200/gain-sets/2/withdraw --oauth2-bearer $token --json '{"reason": "rings at 2 kHz"}'
     curl "$api/models/mx-200/drives?behind=true" --oauth2-bearer $token
 
-A version's `stage` is `trial`, `released` or `withdrawn`. A drive's *newest set* is its model's highest version that's released, or for a bench drive, the highest that's released or a trial.
+A version's `stage` is `trial`, `released` or `withdrawn`. Unless it's held, a drive's *newest set* is its model's highest version that's released, or for a bench drive, the highest that's released or a trial.
 
-**Firmware authors: a drive's version can go down,** after a withdrawal or when it leaves the bench. Load whatever set is sent, and don't skip one for having a lower number. If every set is withdrawn, a drive that had one gets 404. The registry can't take back gains that a drive has loaded, so the firmware has to decide what to do then.
+**Firmware authors: a drive's version can go down,** after a withdrawal, when it leaves the bench or when it's held. Load whatever set is sent, and don't skip one for having a lower number. If every set is withdrawn, or the one that it's held at is, a drive that had one gets 404. The registry can't take back gains that a drive has loaded, so the firmware has to decide what to do then.
 
 A release gets 409 with the first of these codes that applies: `withdrawn`; `superseded`, if a higher version's stage is `released`; `not_tried`, if no bench drive has been sent it. Releasing a released version or withdrawing a withdrawn one changes nothing. A withdrawn version is still listed, and keeps its number.
 
@@ -104,12 +107,23 @@ Engineers are shown a version's `stage`, `released_by`, `released_at`, `withdraw
 | A drive's field | What it is |
 |-|-|
 | `bench` | Whether it's sent trials. A new drive isn't |
+| `held_version` | The version that it's held at, or null. A new drive isn't held |
 | `due_version` | The version that it would be sent now, or null if there's none or it's revoked |
 | `fetched_version`, `fetched_at` | The last set that it was sent, and when, or null |
 
 A drive is *behind* if it's in service and its `fetched_version` differs from its `due_version`. Null differs from any number.
 
 The registry knows what it sent, and not what arrived. A fetch is recorded just before its reply goes out, so one whose reply is lost still counts, and still makes a trial tried. If one drive has two fetches under way, they're recorded in the order that their sets were picked, but the replies could cross on the network.
+
+## Holding a drive
+To keep a drive at the version that its machine was signed off with, hold it. Send another number to move the hold, or null to lift it:
+
+    curl $api/drives/$id/hold --oauth2-bearer $token --json '{"version": 1}'
+    curl $api/drives/$id/hold --oauth2-bearer $token --json '{"version": null}'
+
+That version is then the drive's newest set, whatever is released or tried later, and `due_version` and `behind` follow it. The drive needn't have fetched it before. A hold outlasts a new key, and a revoked drive still shows it. A `version` that's missing, or that the drive's model doesn't have, gets 400.
+
+**A hold doesn't override a version's stage.** If the held version is withdrawn, or is a trial and the drive is off the bench, the drive gets 404, and never another version. It stays held, and its `due_version` is null, so it's behind if it has ever fetched. Such a hold is accepted, so look at `due_version` in the reply.
 
 ## What's proved and what's tested
 **Proved,** for every input:
@@ -122,13 +136,14 @@ The registry knows what it sent, and not what arrived. A fetch is recorded just 
 - The row that an upload gives to the database has just the proposed set, the model in its path, the engineer who sent it and whether it's a trial. A rejected upload adds no version.
 - A drive's fetch only returns a set if the row of its key's drive was read for that request, and wasn't revoked. Every field that it's sent, including `model` and `version`, is that of one stored version. That its key gets no set from an engineer's route is only tested.
 - A fetch only returns a set after it has asked for that version to be recorded for the key's drive, unless it's a `HEAD`. What's then stored, including which trials are marked as tried, is only tested.
+- A request to hold a drive whose `version` is left out is never taken for one that lifts the hold. What's then stored is only tested.
 - Every route but `POST /login` and `GET /healthz` needs a session or a key.
 
 The proofs start at a gain's text, and stop at the values that are handed to the JSON and SQL libraries. They take the libraries' own claims on trust, and can't see what a statement does. They don't say that a request succeeds, so that's tested.
 
 **Checked on every call,** with a proof that nothing is published or sent unless the check passed. One that fails gives 500:
 - A new version is read back before the commit, and has to have the upload's model, set and `trial`.
-- The drive's row that the database returns has to be the one that the key names. The set has to be for that row's model. As it's read for that fetch, it can't be withdrawn, and has to be released unless that row says that the drive is on the bench.
+- The drive's row that the database returns has to be the one that the key names. The set has to be for that row's model. As it's read for that fetch, it can't be withdrawn, and has to be released unless that row says that the drive is on the bench. If that row says that the drive is held, the set has to be that version.
 - A stored set is tested against its format and the bound each time that it's read.
 
 **Checked by the database,** whichever program writes to it. It refuses to:
@@ -136,23 +151,25 @@ The proofs start at a gain's text, and stop at the values that are handed to the
 - delete a published version, or update it, except to add its release or its withdrawal, once each
 - release a trial that's withdrawn, or that isn't marked as tried
 - delete a drive, change its id or its model, or undo its revocation
+- hold a drive at a version that its model doesn't have
 - rename or delete a model
 - truncate the tables of models, sets or drives
 
-Those rules stop mistakes, and not someone who sets out to break them. Whoever owns the tables can turn them off. Any other writer can skip all but those against unsafe sets and truncation, by tampering with the setting `stet.notes`. Whoever can write to `st_key` can make a key for any drive that's in service. Whoever can insert a set can release it at once, and the database takes any writer's word for which drives are on the bench, what they fetched and which sets were tried. So give other programs' roles only the rights that they need, and never `update` or `delete` on models, sets or drives. Rows that were stored before a rule was added aren't checked against it.
+Those rules stop mistakes, and not someone who sets out to break them. Whoever owns the tables can turn them off. Any other writer can skip all but those against unsafe sets and truncation, by tampering with the setting `stet.notes`. Whoever can write to `st_key` can make a key for any drive that's in service. Whoever can insert a set can release it at once, and the database takes any writer's word for which drives are on the bench or held, what they fetched and which sets were tried. So give other programs' roles only the rights that they need, and never `update` or `delete` on models, sets or drives. Rows that were stored before a rule was added aren't checked against it.
 
 **Only tested:**
 - The JSON around the numbers, the sentence in a rejection's `error`, and which handler each route runs. Verdicts and replies are also compared with Python's exact fractions, through the built program.
 - That the SQL picks the highest version that a drive may be sent, and that registering a drive, making its key and revoking it act on the right drive and model. What every key fetches is compared with a plain model of the registry.
-- When a release is refused, that a release, a withdrawal or a move to the bench acts on the right row, and each drive's `due_version`, `fetched_version` and whether it's behind. Those are compared with a plain model. Who is shown as having released or withdrawn a version, and when, is tested by examples.
+- When a release is refused, that a release, a withdrawal, a hold or a move to the bench acts on the right row and no other, that a held drive does get its version, and each drive's `held_version`, `due_version`, `fetched_version` and whether it's behind. Those are compared with a plain model. Who is shown as having released or withdrawn a version, and when, is tested by examples.
 - Which serials are refused, that a unit in service can't be registered again, and that revoking it cuts off all of its keys and no others. The last two are compared with a plain model. The database itself only refuses a serial that's exactly the same, so another program can store a unit twice.
 - That a drive can't tell when another model gets a set, and that a revoked drive can't tell when its own does.
 - Accounts, keys, and which signed-in callers may use each route. That includes keeping a drive's key from doing an engineer's work, and shutting out an admin.
 - Listing models, versions and drives, and who made each drive's key.
-- Uploads, fetches, releases, withdrawals, registrations and revocations that race, lost replies, and crashes.
+- Uploads, fetches, releases, withdrawals, holds, registrations and revocations that race, lost replies, and crashes.
 
 A change doesn't stop a read that's already under way:
 - A fetch can finish after its drive is revoked or leaves the bench, but only with a set that it was due before that.
+- A fetch that overlaps a change to its drive's hold goes by the hold as it is when the fetch reaches the drive's row, which may be before or after that change. One that starts after a hold was answered goes by that hold, or by a later change to it.
 - A fetch that began before a withdrawal was answered can still get that set. Its drive then shows as behind.
 - A fetch can finish after its key is replaced, even with a set that was published a moment later.
 - An engineer who holds a request open can still get its answer for about 3 seconds after being disabled.
