@@ -127,23 +127,25 @@ That version is then the drive's newest set, whatever is released or tried later
 
 ## What's proved and what's tested
 **Proved,** for every input:
-- A gain's text is read as exactly the number that it spells, and every number that's written as in JSON, with up to 200 digits and any exponent from -999 to 999, is read. Gains, nearest values and worst cases are printed exactly. So a raw integer is printed as the number that the engineer wrote.
+- A gain is read without rounding. Any JSON number can be read, if it has up to 200 digits and any exponent is from -999 to 999.
+- Gains, nearest values and worst cases are printed exactly. So the gain that's printed is the number that the engineer wrote.
 - An accepted set's raw integers fit its word, and equal the proposed gains exactly. Its format, error and step count are those proposed.
 - An integrator that starts at zero and adds `ki_raw` × error stays within 32 bits, for any errors up to `max_error` and any number of them up to `steps`.
 - The check of that bound is exact, and can't overflow itself.
 - A well-formed set whose gains are representable and whose worst case is at most 2^31 - 1 is never rejected.
 - A rejection has the exact worst case, and lists each of the upload's problems once, and no other. Its `nearest` values are the format's closest on each side, and a side is only left out if the format has none there. Either value fits the format if it's copied into the next upload.
-- The row that an upload gives to the database has just the proposed set, the model in its path, the engineer who sent it and whether it's a trial. A rejected upload adds no version.
-- A drive's fetch only returns a set if the row of its key's drive was read for that request, and wasn't revoked. Every field that it's sent, including `model` and `version`, is that of one stored version. That its key gets no set from an engineer's route is only tested.
-- A fetch only returns a set after it has asked for that version to be recorded for the key's drive, unless it's a `HEAD`. What's then stored, including which trials are marked as tried, is only tested.
-- A request to hold a drive whose `version` is left out is never taken for one that lifts the hold. What's then stored is only tested.
-- Every route but `POST /login` and `GET /healthz` needs a session or a key.
+- An upload gives the database the set that was proposed, with its model, its engineer and its `trial` unchanged. A rejected upload adds no version.
+- `GET /gains` looks up the key's drive each time, and sends no set if it's revoked. Every field that it sends, including `model` and `version`, comes from one stored version.
+- `GET /gains` sends no set without first calling the code that records the fetch. That this code stores the fetch, and marks a trial as tried, is only tested.
+- A request to hold a drive is refused if its `version` is found to be missing, so it can't lift the hold by mistake. Telling a missing `version` from a null, and storing the hold, are only tested.
+- Every route but `POST /login` and `GET /healthz` needs a session or a key. Which of those it accepts is only tested, such as that a drive's key can't read sets through an engineer's route.
 
-The proofs start at a gain's text, and stop at the values that are handed to the JSON and SQL libraries. They take the libraries' own claims on trust, and can't see what a statement does. They don't say that a request succeeds, so that's tested.
+The proofs start once a request's JSON has been split into fields, and stop at the values that are handed to the JSON and SQL libraries. They trust those libraries' own claims, and can't see what a SQL statement does. They don't say that a request succeeds, so that's tested.
 
 **Checked on every call,** with a proof that nothing is published or sent unless the check passed. One that fails gives 500:
 - A new version is read back before the commit, and has to have the upload's model, set and `trial`.
-- The drive's row that the database returns has to be the one that the key names. The set has to be for that row's model. As it's read for that fetch, it can't be withdrawn, and has to be released unless that row says that the drive is on the bench. If that row says that the drive is held, the set has to be that version.
+- The drive that a fetch finds has to be the one that its key was made for, and the set that it finds has to be for that drive's model.
+- That set, when it's read, can't be withdrawn, and can only be a trial if the drive is on the bench. If the drive is held, it has to be the held version.
 - A stored set is tested against its format and the bound each time that it's read.
 
 **Checked by the database,** whichever program writes to it. It refuses to:
@@ -158,9 +160,10 @@ The proofs start at a gain's text, and stop at the values that are handed to the
 Those rules stop mistakes, and not someone who sets out to break them. Whoever owns the tables can turn them off. Any other writer can skip all but those against unsafe sets and truncation, by tampering with the setting `stet.notes`. Whoever can write to `st_key` can make a key for any drive that's in service. Whoever can insert a set can release it at once, and the database takes any writer's word for which drives are on the bench or held, what they fetched and which sets were tried. So give other programs' roles only the rights that they need, and never `update` or `delete` on models, sets or drives. Rows that were stored before a rule was added aren't checked against it.
 
 **Only tested:**
-- The JSON around the numbers, the sentence in a rejection's `error`, and which handler each route runs. Verdicts and replies are also compared with Python's exact fractions, through the built program.
+- How JSON is read and written, what a missing field means, the sentence in a rejection's `error`, and which handler each route runs. Verdicts and replies are also compared with Python's exact fractions, through the built program.
 - That the SQL picks the highest version that a drive may be sent, and that registering a drive, making its key and revoking it act on the right drive and model. What every key fetches is compared with a plain model of the registry.
-- When a release is refused, that a release, a withdrawal, a hold or a move to the bench acts on the right row and no other, that a held drive does get its version, and each drive's `held_version`, `due_version`, `fetched_version` and whether it's behind. Those are compared with a plain model. Who is shown as having released or withdrawn a version, and when, is tested by examples.
+- Which releases are refused, and that a release, a withdrawal, a hold or a move to the bench changes the right version or drive and no other. Those are compared with a plain model. Who is shown as having released or withdrawn a version, and when, is tested by examples.
+- That a held drive does get its version, and each drive's `held_version`, `due_version`, `fetched_version` and whether it's behind. Those are compared with a plain model too.
 - Which serials are refused, that a unit in service can't be registered again, and that revoking it cuts off all of its keys and no others. The last two are compared with a plain model. The database itself only refuses a serial that's exactly the same, so another program can store a unit twice.
 - That a drive can't tell when another model gets a set, and that a revoked drive can't tell when its own does.
 - Accounts, keys, and which signed-in callers may use each route. That includes keeping a drive's key from doing an engineer's work, and shutting out an admin.
