@@ -38,3 +38,38 @@ All of it was on the built program and a real Postgres.
 - **Callers at once:** 192 connections polled two copies, as 300 drives and then as one, while 32 more held, benched, published, withdrew and revoked. None failed, and none took a second.
 - **Restarts:** ten kills during uploads, holds and fetches lost nothing that was acknowledged. The build from before holds was upgraded in place, and then wouldn't start.
 - **The database:** psql couldn't truncate the drives, change or delete a version, undo a withdrawal, leave a gap, store an unsafe set or hold a drive at a missing version.
+
+## 2027-01-07, second review, at 378410d
+One small bug, in what the operator is told. No drive was sent a wrong set, and no data was lost. The code hasn't changed since the review above, so its bug is still open.
+
+### Bug: every restart says that the admin doesn't work, and to add another
+**Input.** Start the program on an empty database with README.md's settings, `ADMIN_NAME=admin` and a password. Stop it, and start it again with the same settings.
+
+**Right answer.** No warning. README.md says that those settings add an admin once for each name, and this admin exists and works. The first release, 3ba42e3, restarts without one.
+
+**What it did.** Each start after the first printed this:
+
+    app: WARNING: no working admin has the admin's name. A member has it or once had it, so it isn't added again. To add an admin, give a new name
+
+That's false: `admin` then logged in, and added an engineer. An operator who follows the advice makes a needless admin, who outranks the real one. The very same line is the only sign of a real failure, when `ADMIN_NAME` is an ordinary engineer's name and no admin is added, so the two can't be told apart.
+
+### For the owner to decide
+Each of these was seen. The numbers go on from the list above.
+
+10. **`?trial=true` in an upload's address releases the set to every drive.** `POST /models/mx/gain-sets?trial=true`, with no `trial` in the body, got 201 and `stage` `released`. README.md does put `trial` in the body. But a misspelled or null `trial` there gets 400, to prevent just this, while unknown names in a query are ignored.
+11. **A fetch that's answered with 503 can count as sent.** The connection to Postgres was cut just as a bench drive's fetch of trial 2 committed. The drive got 503 and no set. It then showed `fetched_version` 2 and wasn't behind, and releasing 2 went from 409 `not_tried` to 200. Rules 14 and 15, as they're worded, forbid that. README.md says that a fetch is recorded before its reply, but only warns of a reply that's lost.
+12. **README.md's settings aren't enough to serve other machines.** With `HOSTS=registry.example,127.0.0.1`, the program wouldn't start, and said that session cookies would be sent unencrypted. It started with `STET_BEHIND_PROXY=https`, which the error names. README.md mentions neither that nor TLS.
+
+Two smaller things. If a hold waits behind another engineer's new key for that drive, the hold's reply has the replaced key's `key_made_by`, though the list of drives is right. An imported drive whose serial has over 200 characters can't be given a key, and the reply is 400 `bad_label`.
+
+### What else was tried, and was right
+All of it was on the built program and a real Postgres, in places that the review above didn't go.
+- **A failing database:** a relay cut connections at random for a minute, most often at a commit, while 8 callers uploaded, held, fetched and made keys. Each of 694 uploads, retried under its `Idempotency-Key`, was stored once. Every acknowledged hold held, and every replaced key stopped working.
+- **Accounts:** odd names and passwords, each kind of used name as `ADMIN_NAME`, and a weak admin's password. In 120 races of a login and a new key against a disabling or a new password, no old session survived, and no key was made after the answer. A drive's key outlasted its maker's new password.
+- **A fleet:** one engineer made 1,600 keys, up to 100 at once, and 200 callers at once registered, held and uploaded. None failed. Revoked and made-up keys polling from the same address didn't shut out good ones. While one drive polled on 1,500 connections, another's fetch took under 0.1 seconds, and holding or revoking the first took under a second.
+- **Size:** with 300,000 drives and 20,000 versions of one model, the slowest request was `?behind=true`, at 1.3 seconds. Paging through 172,429 drives that were behind repeated none.
+- **HTTP:** HTTP/1.0, pipelined requests from different callers, two `Authorization` headers, `Range` and conditional headers, an upload cut short, odd `limit` and `after`, and one `Idempotency-Key` for two drives, models or engineers. README.md's curl commands all work.
+- **Upgrades and backups:** the first release's database, with twins and control characters in its serials, was upgraded straight to this build, with kills during startup. Every key fetched the same reply. A `pg_dump` and a restore kept every stage, hold and key.
+- **Postgres's settings:** another time zone, date style, client encoding or default isolation changed no reply.
+
+Not tried: a database with another locale or encoding, and TLS.
