@@ -1,8 +1,7 @@
 # Notes
 
 ## Open questions about the spec
-- **What should a drive get if it's held at a withdrawn version, or at a trial while it's off the bench?** The ticket says that a held version is sent, on the bench or not, but rules 12 and 13 forbid those two, and rule 17 forbids any other version. We keep all three: the drive stays held, and its fetch gets 404. Its `due_version` is null, so it's behind if it has ever fetched, even if that was the version that it's held at.
-- **Should such a hold be refused when it's asked for?** The ticket allows any version of the drive's model, so we say 200. The reply's `due_version` is null.
+None.
 
 ## Rules that must always hold
 1. No drive is given a gain set whose integrator could overflow a signed 32-bit accumulator at the declared error and step count.
@@ -19,9 +18,9 @@
 12. A drive that isn't on the bench is never sent a set that hasn't been released.
 13. Once a withdrawal has been answered, no fetch that starts later gets that set.
 14. A trial is never released unless a bench drive has been sent it.
-15. A drive's `fetched_version` is the last set that it was sent.
+15. A drive's `fetched_version` is the last set that it was sent. Here and in rule 14, a fetch counts as sent once it's recorded, even if its reply is lost, or is a 503 that says it may have been done.
 16. Fetches at the same time don't fail each other, or an engineer's request.
-17. A fetch that starts while a drive is held never gets any version but the one that it's held at.
+17. A fetch that starts while a drive is held never gets any version but the one that it's held at. But one that overlaps the moving or lifting of its hold may go by the hold before or after that change.
 18. Holding one drive doesn't change what any other drive is sent.
 
 ## Other rules
@@ -50,6 +49,7 @@
 - Twins are drives in service that are the same unit, as an earlier release or another program may have stored. They keep their serials and their keys. Revoking one revokes them all in one step, and replies with the one that was named.
 - Revoking a drive that's already revoked changes nothing. So a twin isn't cut off if its unit was revoked while serials were compared exactly, since the unit may have been registered again on purpose. To cut it off, revoke a twin that's still in service.
 - Each twin has its own `bench`, its own hold and its own last fetch. A revoked drive keeps the `bench` and the `held_version` that it had, and its unit's new drive starts off the bench, with no hold and no fetch.
+- A hold at a withdrawn version, or at a trial while the drive is off the bench, gets 200 with `due_version` null. The drive stays held, and its fetch gets 404.
 - A hold whose `version` is missing or isn't an integer or null gets 400 before the drive is looked up. Whether the model has that version is checked last, after the 404 and the 409.
 - `HEAD /gains` sends no set, so it isn't recorded as a fetch, and doesn't make a trial tried.
 - Other programs that write to the database are trusted. README.md says what they could do.
