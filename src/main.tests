@@ -1043,6 +1043,32 @@ test "a trial that's malformed or misspelled isn't taken for a release" {
   })
 }
 
+fn publish_with_query(client: TestClient, query: Str, body: Str = proposal()) -> Reply {
+  client.post("/models/mx/gain-sets?{query}", body)
+}
+
+fn is_sent_to_the_body(reply: Reply) -> Bool {
+  reply.status() == 400 and reply.text_at("error").contains("an upload's fields go in its body")
+}
+
+test "an upload whose address has a query is refused, and a bare ? is no query" {
+  with_server(() => {
+    ann = engineer_with_sets()
+    drive = new_drive(ann, "mx").1
+    for query in ["trial=true", "trial=false", "trail=true", "trial"] {
+      expect is_sent_to_the_body(publish_with_query(ann, query))
+    }
+
+    expect is_sent_to_the_body(publish_with_query(ann, "x=1", with_trial("true")))
+    expect publish_with_query(anonymous(), "trial=true").status() == 401
+    expect ann.get("/models/mx/gain-sets").int_at("items.size") == 1
+
+    bare = publish_with_query(ann, "")
+    expect bare.status() == 201 and bare.int_at("version") == 2 and is_released_at_once(bare)
+    expect drive.get("/gains?x=1").int_at("version") == 2
+  })
+}
+
 fn withdraw(engineer: TestClient, model: Str, version: Int, reason: Str = "rings") -> Reply {
   body = json.object().put("reason", reason).finish()
   engineer.post("/models/{model}/gain-sets/{version}/withdraw", body)
