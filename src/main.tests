@@ -1069,6 +1069,61 @@ test "an upload whose address has a query is refused, and a bare ? is no query" 
   })
 }
 
+table QueryPiece | text: Str {
+  trial          | "trial"
+  shouted        | "TRIAL"
+  escaped        | "%74rial"
+  is_true        | "=true"
+  is_empty       | "="
+  ampersand      | "&"
+  semicolon      | ";"
+  question_mark  | "?"
+}
+
+table Body | text: Str                     | stage: Str? {
+  plain    | ""                            | "released"
+  release  | `"trial":false,`              | "released"
+  trial    | `"trial":true,`               | "trial"
+  both     | `"trial":true,"trial":false,` | none
+  not_json | "trial=true"                  | none
+}
+
+type QueryPieces = List<QueryPiece> where it.size <= 4
+
+test "whatever its address and body, an upload is published as its body says, or not at all" (
+  pieces: QueryPieces,
+  other: Text,
+) {
+  with_server(() => {
+    ann = engineer_with_models()
+    var stages = List<Text>()
+    for body in Body.all {
+      sent = "\{{body.text}{proposal()[1..]}"
+      client = ann.with_header("idempotency-key", body.name)
+      for query in [other.percent_encode(), "", pieces.map(piece => piece.text).join("")] {
+        reply = publish_with_query(client, query, sent)
+        if not query.is_empty() {
+          expect is_sent_to_the_body(reply)
+        } else if body.stage is some(stage) {
+          expect reply.status() == 201 and reply.text_at("stage") == stage
+        } else {
+          expect reply.status() == 400
+        }
+      }
+
+      if body.stage is some(stage) { stages.push(stage) }
+    }
+
+    expect stages_of(ann, "mx") == stages
+  })
+}
+
+// Oldest first.
+fn stages_of(engineer: TestClient, model: Str) -> List<Text> {
+  listed = engineer.get("/models/{model}/gain-sets")
+  List.filled_by(listed.int_at("items.size"), i => listed.text_at("items.{i}.stage")).reversed()
+}
+
 fn withdraw(engineer: TestClient, model: Str, version: Int, reason: Str = "rings") -> Reply {
   body = json.object().put("reason", reason).finish()
   engineer.post("/models/{model}/gain-sets/{version}/withdraw", body)
@@ -2078,10 +2133,7 @@ fn PlainRig.check(self, model: ModelName) {
 
   late = drives.filter(drive => not drive.is_revoked and drive.fetched != @due(drive))
   expect behind(@ann, model.name) == late.map(drive => drive.id)
-
-  history = @ann.get("/models/{model.name}/gain-sets")
-  stages = List.filled_by(history.int_at("items.size"), i => history.text_at("items.{i}.stage"))
-  expect stages.reversed() == @sets[Int(model)].map(set => set.stage)
+  expect stages_of(@ann, model.name) == @sets[Int(model)].map(set => set.stage)
 }
 
 test "after any steps, each stage, hold, fetch and drive that's behind is as a plain model says" (
