@@ -22,6 +22,7 @@ None.
 16. Fetches at the same time don't fail each other, or an engineer's request.
 17. A fetch that starts while a drive is held never gets any version but the one that it's held at. But one that overlaps the moving or lifting of its hold may go by the hold before or after that change.
 18. Holding one drive doesn't change what any other drive is sent.
+19. An upload that asks for a trial, in its body or its address, is never released at once.
 
 ## Other rules
 - Every engineer may publish for every model, and manage every drive. An admin is an engineer too.

@@ -55,7 +55,7 @@ The worst case is |`ki_raw`| × `max_error` × `steps`. With 64 steps, the set a
  "problems": [{"code": "integrator_overflow"}]}
 ```
 
-The other problems are `kp_not_representable` and `ki_not_representable`. Those come with the format's `nearest` values, `below` and `above` the gain. A malformed upload gets 400, and names the field.
+The other problems are `kp_not_representable` and `ki_not_representable`. Those come with the format's `nearest` values, `below` and `above` the gain. A malformed upload gets 400, and names the field. An upload whose address has a query, such as `?trial=true`, gets 400 too, since its fields go in its body. A bare `?` is no query.
 
 | Route | Who | What it does |
 |-|-|-|

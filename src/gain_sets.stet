@@ -8,7 +8,7 @@ import server/http { Request, Response, SignedIn }
 import server/owned
 import server/row
 import server/row_ids { Id }
-import server/verbs { Verbs }
+import server/verbs { Caller, Verbs }
 import ./access { Engineer, GainSets, Models }
 import ./exact { Exact }
 import ./fixed_point { Format }
@@ -113,6 +113,23 @@ fn Version.staged(self) -> Staged {
 
 // ## Publishing
 
+// An engineer whose request has no query. One would be ignored, so `?trial=true` would release a
+// set to every drive. It's refused here, before the body or an idempotency key is looked at.
+check Uploader { engineer: Engineer }
+
+Uploader is Caller<Text> {
+  checks = ["no query"]
+
+  fn enter(_: Engineer, request: Request) {
+    if request.target().cut('?').1 is some(query) and not query.is_empty() {
+      fail error.bad_request("an upload's fields go in its body, so its address can't have a query")
+    }
+  }
+
+  fn admit(take by: Engineer, _: (), edit _tx: Tx) -> Uploader { Uploader { engineer: by } }
+  fn rank(self) -> Int { @engineer.rank() }
+}
+
 data Upload is Json { proposal: Flat<Proposal>, trial: Bool = false }
 
 type Outcome = published(Staged) | rejected(Explanation)
@@ -131,7 +148,7 @@ Outcome is http.Reply {
   }
 }
 
-fn publish(engineer: Engineer, edit tx: Tx, model: Str, upload: Upload) -> Outcome {
+fn publish(uploader: Uploader, edit tx: Tx, model: Str, upload: Upload) -> Outcome {
   // What's saved is the set that this upload was accepted as, under the model that it was sent to.
   claim before add_version(_, _, saved_model, set, _) {
     saved_model == model and set.is_exactly(upload.proposal.value)
@@ -140,7 +157,7 @@ fn publish(engineer: Engineer, edit tx: Tx, model: Str, upload: Upload) -> Outco
   claim before db.Tx.insert<GainSets, sql.Everyone, NewVersion>(_, _, new) {
     new.model == model
       and new.set.is_exactly(upload.proposal.value)
-      and new.published_by == engineer.id
+      and new.published_by == uploader.engineer.id
       and new.is_trial == upload.trial
   }
 
@@ -157,6 +174,7 @@ fn publish(engineer: Engineer, edit tx: Tx, model: Str, upload: Upload) -> Outco
     explanation.is_right_for(upload.proposal.value) and add_version never called
   }
 
+  engineer = uploader.engineer
   proposal = upload.proposal.value
   models.check_exists(engineer, edit tx, model)
   match tuning.judge(proposal) {
