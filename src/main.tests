@@ -1872,6 +1872,81 @@ test "a drive from before there were holds isn't held, and a hold outlasts a res
   })
 }
 
+// ## Requests in line for one drive
+
+// Sends each request once those before it are waiting for the drive's row, and then lets them go.
+fn in_line(id: Int, count: Int, send: concurrent fn(Int) -> Reply) -> List<Reply> {
+  replies = tasks.map_index(count + 1, i => {
+    wait(1s * i)
+    if i > 0 { return some(send(i - 1)) }
+    lock_until_waited_for(id, count)
+    none
+  })
+
+  replies.filter_map(reply => reply)
+}
+
+fn lock_until_waited_for(id: Int, count: Int) {
+  var opened = test_db.of_scene()
+  opened.idle_transaction_timeout = none
+  with db.Pool = db.new_pool(), db.Db = opened {
+    db.transaction_no_retry(tx => {
+      _ = tx.one<Int>("select id from drive where id = {id} for update")
+      wait(500ms)
+      for waiting in 1..=count {
+        wait(1s)
+        expect count_waiting() == waiting
+      }
+    })
+  }
+}
+
+fn count_waiting() -> Int {
+  test_db.rows("""
+    select pid from pg_stat_activity where datname = current_database() and wait_event_type = 'Lock'
+    """).size
+}
+
+// Returns the version that the drive fetched, and the reply to the change that was behind it.
+fn after_a_fetch(id: Int, drive: TestClient, change: concurrent fn() -> Reply) -> (Int, Reply) {
+  replies = in_line(id, 2, i => if i == 0 { drive.get("/gains") } else { change() })
+  (replies[0].int_at("version"), replies[1])
+}
+
+// Whether a reply shows a drive of mx just as the list now does.
+fn is_as_listed(engineer: TestClient, shown: Reply) -> Bool {
+  listed = engineer.get("/models/mx/drives")
+  ids_in(listed).find(shown.int_at("id")) is some(i) and listed.json_at("items.{i}") == shown.body
+}
+
+test "a hold, a bench move and a revocation each show the fetch or the key that they waited for" {
+  with_server(() => {
+    (ann, admin) = (engineer_with_sets(), log_in("admin"))
+    [h_id, b_id, r_id] = ["H", "B", "R"].map(serial => register(admin, "mx", serial).int_at("id"))
+      else panic("there are three")
+    [h, b, r] = [h_id, b_id, r_id].map(id => with_key(ask_for_key(admin, id, "admin")))
+      else panic("there are three")
+    expect fetch(h) == 1 and fetch(b) == 1
+    _ = publish(admin, "mx")
+
+    (h_got, held) = after_a_fetch(h_id, h, () => hold(admin, h_id, 1))
+    expect h_got == 2 and standing(held) == "1 1 2" and is_as_listed(admin, held)
+
+    _ = set_bench(admin, b_id, true)
+    _ = publish_trial(admin, "mx")
+    (b_got, moved) = after_a_fetch(b_id, b, () => set_bench(admin, b_id, false))
+    expect b_got == 3 and standing(moved) == "null 2 3" and is_as_listed(admin, moved)
+    (r_got, revoked) = after_a_fetch(r_id, r, () => revoke(admin, r_id))
+    expect r_got == 2 and standing(revoked) == "null null 2" and is_as_listed(admin, revoked)
+
+    replies =
+      in_line(h_id, 2, i => if i == 0 { ask_for_key(ann, h_id) } else { hold(admin, h_id, 2) })
+    expect replies[1].text_at("key_made_by") == id_of(admin, "ann")
+    expect is_as_listed(admin, replies[1])
+    expect fetch(with_key(replies[0])) == 2 and fetch(b) == 2 and behind(admin).is_empty()
+  })
+}
+
 // ## Against a plain model
 
 type ModelName = mx | vx
