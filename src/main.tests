@@ -1947,6 +1947,48 @@ test "a hold, a bench move and a revocation each show the fetch or the key that 
   })
 }
 
+type Earlier = fetch | key_by(Maker)
+type Earliers = List<Earlier> where it.size <= 3
+type DriveChange = hold | lift | bench | unbench | revoke
+
+fn DriveChange.send(self, engineer: TestClient, id: Int) -> Reply {
+  match self {
+    :hold => hold(engineer, id, 1)
+    :lift => hold(engineer, id, none)
+    :bench => set_bench(engineer, id, true)
+    :unbench => set_bench(engineer, id, false)
+    :revoke => revoke(engineer, id)
+  }
+}
+
+test "whatever is ahead of a change in line, its reply is the drive as the list then shows it" (
+  ahead: Earliers,
+) {
+  set_time_limit(5m)
+  with_server(() => {
+    makers = [engineer_with_sets(), log_in("admin")]
+    ann = makers[Int(Maker.ann)]
+    id = register(ann, "mx", "SN 1").int_at("id")
+    for change in DriveChange.all {
+      drive = with_key(ask_for_key(ann, id))
+      _ = publish(ann, "mx")
+      retrying = ann.with_header("idempotency-key", change.name)
+      replies = in_line(id, ahead.size + 1, i => match ahead.get(i) {
+        some(:fetch) => drive.get("/gains")
+        some(:key_by(maker)) => ask_for_key(makers[Int(maker)], id, maker.name)
+        none => change.send(retrying, id)
+      })
+
+      shown = replies[ahead.size]
+      expect replies.all(reply => reply.status() is 200 | 201) and is_as_listed(ann, shown)
+
+      // A retry is still told how the drive stood at the change.
+      _ = drive.get("/gains")
+      expect change.send(retrying, id).body == shown.body
+    }
+  })
+}
+
 // ## Against a plain model
 
 type ModelName = mx | vx
