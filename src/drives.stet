@@ -116,10 +116,8 @@ fn in_service_as(
     """)
 }
 
-// If two registrations both find that a unit isn't in service, the database lets one commit, and
-// the other runs again.
 fn register(engineer: Engineer, edit tx: Tx, model: Str, new: NewDrive) -> Created<DriveView> {
-  models.check_exists(engineer, edit tx, model)
+  models.lock(engineer, edit tx, model)
   if not tx.all<Int>("select id from {in_service_as(engineer, model, new.serial)}").is_empty() {
     fail error.conflict("that drive is already in service", code: "serial_taken")
   }
@@ -129,7 +127,7 @@ fn register(engineer: Engineer, edit tx: Tx, model: Str, new: NewDrive) -> Creat
   loop {
     added = tx.execute_one<Drive>("""
       insert into {access.drives(engineer)} (model, serial) values ({model}, {trimmed(new.serial)})
-      on conflict do nothing returning *
+      on conflict (id) do nothing returning *
       """)
     if added is some(drive) {
       return Created(drive.status(engineer, edit tx).view(key: none))
@@ -231,14 +229,18 @@ fn revoke(engineer: Engineer, edit tx: Tx, id: Int) -> DriveView {
   named = error.found(tx.find<Drive>(access.drives(engineer), id))
   if named.revoked_at is none {
     unit = in_service_as(engineer, named.model.value, named.serial)
-    revoked = tx.execute_all<Drive>("update {unit} set revoked_at = now() returning *")
-    for drive in revoked { api_keys_sql.revoke_device_keys(edit tx, "{drive.id.value}") }
-    if not revoked.any(drive => drive.id == named.id) {
-      fail error.other("a drive isn't one of its own unit's")
+    twins = tx.all<Int>("select id from {unit} order by id for no key update")
+
+    // It isn't among them if another request has just revoked it, and then any that are, are new.
+    if twins.has(id) {
+      tx.must_change("update {unit} set revoked_at = now()")
+      for twin in twins { api_keys_sql.revoke_device_keys(edit tx, "{twin}") }
     }
   }
 
-  named.status(engineer, edit tx).view(key: none)
+  status = named.status(engineer, edit tx)
+  if status.drive.revoked_at is none { fail error.other("a drive isn't one of its own unit's") }
+  status.view(key: none)
 }
 
 data Confirmation is Json { password: Password }

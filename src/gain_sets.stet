@@ -176,7 +176,7 @@ fn publish(uploader: Uploader, edit tx: Tx, model: Str, upload: Upload) -> Outco
 
   engineer = uploader.engineer
   proposal = upload.proposal.value
-  models.check_exists(engineer, edit tx, model)
+  models.lock(engineer, edit tx, model)
   match tuning.judge(proposal) {
     :accepted(set) => :published(add_version(engineer, edit tx, model, set, upload.trial).staged())
     :rejected(rejection) => :rejected(rejections.explain(proposal, rejection))
@@ -191,8 +191,7 @@ data NewVersion is Row {
   is_trial: Bool,
 }
 
-// If two uploads read the same last version, the database lets one commit, and the other runs
-// again.
+// The model has to be locked, or two uploads could read the same last version.
 fn add_version(
   engineer: Engineer,
   edit tx: Tx,
@@ -229,8 +228,9 @@ fn add_version(
 
 // ## Changing a stage
 
-// A version stays tried, so it doesn't matter that a fetch isn't serializable.
+// A version stays tried, so it doesn't matter that a fetch doesn't lock the model.
 fn release(engineer: Engineer, edit tx: Tx, model: Str, version: Int) -> Staged {
+  models.lock(engineer, edit tx, model)
   named = access.gain_sets(engineer).where("model = {model} and version = {version}")
   stored = error.found(tx.one<Version>("select * from {named}"))
   released = access.sendable_sets(engineer, model, is_on_bench: false)
@@ -268,6 +268,7 @@ fn withdraw(
   version: Int,
   given: Withdrawal,
 ) -> Staged {
+  models.lock(engineer, edit tx, model)
   named = access.gain_sets(engineer).where("model = {model} and version = {version}")
   stored = error.found(tx.one<Version>("select * from {named}"))
   if stored.history.stage() == :withdrawn { return stored.staged() }
@@ -313,8 +314,7 @@ fn show_version(engineer: Engineer, model: Str, version: Int) -> Staged {
 }
 
 // A fetch locks its drive before it picks a set, so that drive's fetches are recorded in the order
-// that their sets were picked. It's at read committed, so that it waits for another request where a
-// serializable one would fail, or make that one fail.
+// that their sets were picked.
 fn newest_version(caller: SignedIn<Text>, request: Request) -> Published {
   // A set is only sent to a drive that's in service. It's one stored version of that drive's model,
   // which isn't withdrawn, and has been released unless the drive is on the bench.
@@ -360,7 +360,7 @@ fn newest_version(caller: SignedIn<Text>, request: Request) -> Published {
   claim before access.record_fetch(_, drive, _, is_trial) { drive.bench or not is_trial }
 
   holder = access.key_holder(caller)
-  db.beside_the_request(() => db.read_committed(tx => {
+  db.beside_the_request(() => db.transaction(tx => {
     drive = access.admit_drive(edit tx, holder)
     due = due_version(edit tx, drive)
     if request.method != "HEAD" {

@@ -41,9 +41,10 @@ fn main() {
   // Check the settings first, since a migration can't be undone.
   http_config.validate(host)
 
-  // Transactions behave as if they ran one at a time, across all copies of the server. So what a
-  // handler has checked is still true when it commits.
-  var opened = db.open_from_settings(db.all_serializable())
+  // Each statement sees all that was committed before it. So a handler first locks the model or the
+  // drive that it changes, and what it then reads is up to date, and still true when it commits.
+  // A serializable one wouldn't see a fetch that it had waited for.
+  var opened = db.open_from_settings(db.all_read_committed())
   opened.migrate<database.Migrations>()
   with Db = opened { engineers.add_admin_from_settings() }
 

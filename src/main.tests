@@ -1947,6 +1947,20 @@ test "a hold, a bench move and a revocation each show the fetch or the key that 
   })
 }
 
+test "revocations of twins in line all show the fetch ahead of them, and the same revocation" {
+  with_server(() => {
+    ann = engineer_with_sets()
+    (id, drive) = new_drive(ann, "mx")
+    run_sql("insert into drive values (100, 'mx', 'sn 1')")
+    named = [100, id, 100]
+    replies =
+      in_line(id, 4, i => if i == 0 { drive.get("/gains") } else { revoke(ann, named[i - 1]) })
+    expect replies[1..].all(reply => is_as_listed(ann, reply))
+    expect standing(replies[2]) == "null null 1"
+    expect replies[1].text_at("revoked_at") == replies[2].text_at("revoked_at")
+  })
+}
+
 type Earlier = fetch | key_by(Maker)
 type Earliers = List<Earlier> where it.size <= 3
 type DriveChange = hold | lift | bench | unbench | revoke
@@ -2317,6 +2331,20 @@ test "a drive that fetches during uploads gets whole sets, and never goes back" 
     expect fetched.all(((version, steps)) => version == steps) and fetched.is_sorted()
     expect fetched.first() != fetched.last()
     expect drive.get("/gains").int_at("version") == 13
+  })
+}
+
+test "engineers who release or withdraw a version at once are all told of the same one" {
+  with_server(() => {
+    engineers = [engineer_with_sets(), new_engineer("bob")]
+    bench = new_bench_drive(engineers[0], "mx")
+    expect publish_trial(engineers[0], "mx").status() == 201 and fetch(bench) == 2
+
+    released = tasks.map_index(4, i => release(engineers[i % 2], "mx", 2))
+    withdrawn = tasks.map_index(4, i => withdraw(engineers[i % 2], "mx", 2, "reason {i}"))
+    for replies in [released, withdrawn] {
+      expect replies.all(reply => reply.status() == 200 and reply.body == replies[0].body)
+    }
   })
 }
 
