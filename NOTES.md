@@ -23,6 +23,8 @@ None.
 17. A fetch that starts while a drive is held never gets any version but the one that it's held at. But one that overlaps the moving or lifting of its hold may go by the hold before or after that change.
 18. Holding one drive doesn't change what any other drive is sent.
 19. An upload that asks for a trial, in its body or its address, is never released at once.
+20. The reply to a hold, a bench move or a revocation never leaves out a fetch or a key that came before the change.
+21. However fast a drive polls, it can be held, benched and revoked, and no request fails for that.
 
 ## Other rules
 - Every engineer may publish for every model, and manage every drive. An admin is an engineer too.

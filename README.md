@@ -113,6 +113,8 @@ Engineers are shown a version's `stage`, `released_by`, `released_at`, `withdraw
 
 A drive is *behind* if it's in service and its `fetched_version` differs from its `due_version`. Null differs from any number.
 
+The reply to a hold, a bench move or a revocation shows the drive as that change left it, with every fetch and key that came before.
+
 The registry knows what it sent, and not what arrived. A fetch is recorded just before its reply goes out, so it still counts, and still makes a trial tried, if that reply is lost or is a 503 that says it may have been done. If one drive has two fetches under way, they're recorded in the order that their sets were picked, but the replies could cross on the network.
 
 ## Holding a drive

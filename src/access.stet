@@ -54,6 +54,9 @@ pub Drives is row_ids.Table {
 pub type LastFetches {}
 LastFetches is tables.Shared { name = "last_fetch" }
 
+pub type LastKeys {}
+LastKeys is tables.Shared { name = "last_key" }
+
 pub type TriedSets {}
 TriedSets is tables.Shared { name = "tried_set" }
 
@@ -62,6 +65,7 @@ pub fn models(_: Engineer) -> sql.Writable<Models, sql.Everyone> { Models.rows()
 pub fn gain_sets(_: Engineer) -> sql.Writable<GainSets, sql.Everyone> { GainSets.rows() }
 pub fn drives(_: Engineer) -> sql.Writable<Drives, sql.Everyone> { Drives.rows() }
 pub fn last_fetches(_: Engineer) -> sql.Rows<LastFetches> { LastFetches.rows().read_only() }
+pub fn last_keys(_: Engineer) -> sql.Writable<LastKeys, sql.Everyone> { LastKeys.rows() }
 pub fn tried_sets(_: Engineer) -> sql.Rows<TriedSets> { TriedSets.rows().read_only() }
 
 // The highest of these is what such a drive is due, unless it's held.

@@ -191,5 +191,15 @@ pub Migrations is db.Schema {
           add constraint held_version_exists foreign key (model, held_version) references gain_set
         """,
     ).block_rollback(),
+    // It's for `drives.KeyBefore`. A key that an older build made has no row, and needs none.
+    db.step(
+      "create_last_key",
+      """
+        create table last_key (
+          drive_id bigint primary key,
+          made_by text not null,
+          made_at timestamptz not null)
+        """,
+    ).ignorable(),
   ]
 }

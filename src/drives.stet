@@ -91,11 +91,13 @@ data DriveView {
 
 DriveView is Json { writes_null = true }
 
-fn Status.view(self, key: api_keys_sql.Key?) -> DriveView {
+data KeyOrigin is Row { made_by: Text, made_at: Moment }
+
+fn Status.view(self, key: KeyOrigin?) -> DriveView {
   DriveView {
     drive: Flat(@drive),
-    key_made_by: key?.creator,
-    key_made_at: key?.created_at,
+    key_made_by: key?.made_by,
+    key_made_at: key?.made_at,
     due_version: @due_version,
     fetched_version: @fetched_version,
     fetched_at: @fetched_at,
@@ -161,13 +163,34 @@ fn list_drives(
 }
 
 // A revoked drive has none, even if its key was left behind.
-fn working_key(drive: Drive) -> api_keys_sql.Key? {
+fn working_key(drive: Drive) -> KeyOrigin? {
   if drive.revoked_at is not none { return none }
   active_key(drive.id.value)
 }
 
-fn active_key(id: Int) -> api_keys_sql.Key? {
-  api_keys_sql.list_device_keys("{id}").last_where(key => key.active)
+fn active_key(id: Int) -> KeyOrigin? {
+  key = try api_keys_sql.list_device_keys("{id}").last_where(key => key.active)
+  KeyOrigin { made_by: key.creator, made_at: key.created_at }
+}
+
+// Keys can't be read in a transaction, so a change reads its drive's beforehand. It can read what
+// `replace_key` last recorded, which tells it of any key that has been made since.
+data KeyBefore { recorded: KeyOrigin?, active: KeyOrigin? }
+
+fn recorded_key(engineer: Engineer, id: Int) -> sql.Statement<KeyOrigin> {
+  "select made_by, made_at from {access.last_keys(engineer)} where drive_id = {id}"
+}
+
+fn key_before(engineer: Engineer, id: Int) -> KeyBefore {
+  // The record is read first, so that a key that's made between the two reads counts as new.
+  recorded = db.one<KeyOrigin>(recorded_key(engineer, id))
+  KeyBefore { recorded, active: active_key(id) }
+}
+
+// The drive has to be locked, so that no fetch or key comes between the change and this reply.
+fn Drive.view_after_change(self, engineer: Engineer, edit tx: Tx, key: KeyBefore) -> DriveView {
+  recorded = tx.one<KeyOrigin>(recorded_key(engineer, @id.value))
+  @status(engineer, edit tx).view(if recorded == key.recorded { key.active } else { recorded })
 }
 
 // Fails with 404 if there's no such drive, and with 409 if it's revoked.
@@ -181,11 +204,15 @@ fn lock_in_service(engineer: Engineer, edit tx: Tx, id: Int) -> Drive {
 }
 
 data Placement is Json { bench: Bool }
-data BenchChange { id: Int, bench: Bool, key: api_keys_sql.Key? }
+data BenchChange { id: Int, bench: Bool, key: KeyBefore }
 
-// The reply shows who made the drive's key, which can't be read in the transaction.
-fn read_placement(_: Engineer, take _key: http.CallKey, id: Int, wanted: Placement) -> BenchChange {
-  BenchChange { id, bench: wanted.bench, key: active_key(id) }
+fn read_placement(
+  engineer: Engineer,
+  take _key: http.CallKey,
+  id: Int,
+  wanted: Placement,
+) -> BenchChange {
+  BenchChange { id, bench: wanted.bench, key: key_before(engineer, id) }
 }
 
 fn set_bench(engineer: Engineer, edit tx: Tx, change: BenchChange) -> DriveView {
@@ -193,19 +220,19 @@ fn set_bench(engineer: Engineer, edit tx: Tx, change: BenchChange) -> DriveView 
   tx.must_change(
     "update {access.drives(engineer)} set bench = {change.bench} where id = {change.id}"
   )
-  drive.status(engineer, edit tx).view(change.key)
+  drive.view_after_change(engineer, edit tx, change.key)
 }
 
 // Null lifts the hold, so a `version` that's left out has to be told apart from that.
 data Hold is Json { version: Int?? }
-data HoldChange { id: Int, version: Int?, key: api_keys_sql.Key? }
+data HoldChange { id: Int, version: Int?, key: KeyBefore }
 
-fn read_hold(_: Engineer, take _key: http.CallKey, id: Int, wanted: Hold) -> HoldChange {
+fn read_hold(engineer: Engineer, take _key: http.CallKey, id: Int, wanted: Hold) -> HoldChange {
   // Only a null lifts a hold, and never a `version` that's left out.
   claim if succeeds { result.id == id and wanted.version == some(result.version) }
 
   version = error.check_field("version", wanted.version, "is needed")
-  HoldChange { id, version, key: active_key(id) }
+  HoldChange { id, version, key: key_before(engineer, id) }
 }
 
 // The version may be at any stage. Whether it can be sent is decided at each fetch.
@@ -220,7 +247,7 @@ fn set_hold(engineer: Engineer, edit tx: Tx, change: HoldChange) -> DriveView {
   tx.must_change(
     "update {access.drives(engineer)} set held_version = {change.version} where id = {change.id}"
   )
-  drive.status(engineer, edit tx).view(change.key)
+  drive.view_after_change(engineer, edit tx, change.key)
 }
 
 // A drive's twins are revoked with it. Revoking it again changes nothing, even if its unit is back
@@ -265,6 +292,11 @@ fn replace_key(engineer: Engineer, edit tx: Tx, id: Int) -> Response {
   options = api_keys_sql.Options { sessions: accounts.sessions() }
   rights = api_keys_sql.device_key_rights("{id}")
   api_keys_sql.revoke_device_keys(edit tx, "{id}")
-  _ = api_keys_sql.add(edit tx, engineer, drive.serial, token, options, rights)
+  key = api_keys_sql.add(edit tx, engineer, drive.serial, token, options, rights)
+  tx.execute("""
+    insert into {access.last_keys(engineer)} (drive_id, made_by, made_at)
+    values ({id}, {key.creator}, {key.created_at})
+    on conflict (drive_id) do update set made_by = excluded.made_by, made_at = excluded.made_at
+    """)
   http.json_with_token(201, "key", token)
 }

@@ -1961,6 +1961,23 @@ test "revocations of twins in line all show the fetch ahead of them, and the sam
   })
 }
 
+test "a change shows the key that works, even one that an older build made" {
+  with_server(() => {
+    (ann, admin) = (engineer_with_sets(), log_in("admin"))
+    id = new_drive(ann, "mx").0
+    _ = ask_for_key(admin, id, "admin")
+
+    // An older build leaves no record of its key, and leaves any earlier record as it was.
+    run_sql("update last_key set made_by = {id_of(admin, "ann")}")
+    expect hold(ann, id, 1).text_at("key_made_by") == id_of(admin, "admin")
+    run_sql("delete from last_key")
+    expect set_bench(ann, id, true).text_at("key_made_by") == id_of(admin, "admin")
+
+    replies = in_line(id, 2, i => if i == 0 { ask_for_key(ann, id) } else { hold(admin, id, 1) })
+    expect replies[1].text_at("key_made_by") == id_of(admin, "ann")
+  })
+}
+
 type Earlier = fetch | key_by(Maker)
 type Earliers = List<Earlier> where it.size <= 3
 type DriveChange = hold | lift | bench | unbench | revoke
@@ -2449,6 +2466,9 @@ test "whatever fails, a hold that was acknowledged holds, and a drive gets the h
     _ = hold(ann, id, 2)
 
     moved = simulate(() => hold(ann, id, 1))
+
+    // A hold whose client was cut off runs on, and could land between the two looks below.
+    if moved.end is not :status(_) { wait(1s) }
     shown = ann.get("/models/mx/drives").int_at("items.0.held_version")
     if moved.end is :status(200) { expect shown == 1 }
     expect shown <= 2 and fetch(drive) == shown
