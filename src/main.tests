@@ -1720,6 +1720,23 @@ test "a drive that's held at a trial only gets it on the bench, or once it's rel
   })
 }
 
+test "a held drive that's due no set is behind, though it has never fetched" {
+  with_server(() => {
+    ann = engineer_with_sets()
+    _ = publish_trial(ann, "mx")
+    id = register(ann, "mx", "N").int_at("id")
+    held = hold(ann, id, 2)
+    expect held.status() == 200 and standing(held) == "2 null null" and behind(ann) == [id]
+
+    expect standing(set_bench(ann, id, true)) == "2 2 null" and behind(ann) == [id]
+    _ = withdraw(ann, "mx", 2)
+    expect standing(ann.get("/models/mx/drives"), "items.0.") == "2 null null"
+    expect behind(ann) == [id]
+    _ = revoke(ann, id)
+    expect behind(ann).is_empty()
+  })
+}
+
 test "a hold has to name a version of the drive's own model, or be null" {
   with_server(() => {
     ann = engineer_with_sets()
