@@ -2205,6 +2205,12 @@ fn PlainRig.due(self, drive: RigDrive) -> Int? {
   at + 1
 }
 
+fn PlainRig.is_behind(self, drive: RigDrive) -> Bool {
+  if drive.is_revoked { return false }
+  if drive.held is not none and @due(drive) is none { return true }
+  drive.fetched != @due(drive)
+}
+
 fn PlainRig.upload(edit self, model: ModelName, is_trial: Bool) {
   @sets[Int(model)].push(RigSet { stage: if is_trial { "trial" } else { "released" } })
   expect publish(@ann, model.name, with_trial("{is_trial}")).status() == 201
@@ -2296,8 +2302,17 @@ fn PlainRig.check(self, model: ModelName) {
     expect listed.json_at("items.{i}.fetched_version") == json.encode(drive.fetched)
   }
 
-  late = drives.filter(drive => not drive.is_revoked and drive.fetched != @due(drive))
-  expect behind(@ann, model.name) == late.map(drive => drive.id)
+  late = behind(@ann, model.name)
+  expect late == drives.filter(drive => @is_behind(drive)).map(drive => drive.id)
+
+  // Whatever the rule is, a held drive that looks up to date has its version, and would get it
+  // again.
+  for drive in drives {
+    if drive.held is not none and not drive.is_revoked and not late.has(drive.id) {
+      expect drive.fetched == drive.held and drive.key.call("HEAD", "/gains", "").status() == 200
+    }
+  }
+
   expect stages_of(@ann, model.name) == @sets[Int(model)].map(set => set.stage)
 }
 
@@ -2319,6 +2334,26 @@ test "after any steps, each stage, hold, fetch and drive that's behind is as a p
     for step in opening + steps + closing {
       rig.act(step)
       for model in ModelName.all { rig.check(model) }
+    }
+  })
+}
+
+// Drawn steps seldom reach some of these, such as a hold that can't be met before a first fetch.
+test "a drive in each state that one version can put it in is as a plain model says" {
+  set_time_limit(5m)
+  var steps: List<RigStep> = [:place(0, each(false, true)), :upload(0, each(false, true))]
+  for step in [RigStep.poll(0), :hold(0, 0), :withdraw(0, 0), :place(0, false)] {
+    if each(false, true) { steps.push(step) }
+  }
+
+  steps.push(:poll(0))
+  with_server(() => {
+    ann = engineer_with_models()
+    (id, key) = new_drive(ann, "mx")
+    var rig = PlainRig { ann, drives: [RigDrive { id, key, model: :mx }] }
+    for step in steps {
+      rig.act(step)
+      rig.check(:mx)
     }
   })
 }
