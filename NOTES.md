@@ -52,7 +52,7 @@ None.
 - Twins are drives in service that are the same unit, as an earlier release or another program may have stored. They keep their serials and their keys. Revoking one revokes them all in one step, and replies with the one that was named.
 - Revoking a drive that's already revoked changes nothing. So a twin isn't cut off if its unit was revoked while serials were compared exactly, since the unit may have been registered again on purpose. To cut it off, revoke a twin that's still in service.
 - Each twin has its own `bench`, its own hold and its own last fetch. A revoked drive keeps the `bench` and the `held_version` that it had, and its unit's new drive starts off the bench, with no hold and no fetch.
-- A hold at a withdrawn version, or at a trial while the drive is off the bench, gets 200 with `due_version` null. The drive stays held, and its fetch gets 404.
+- A hold at a withdrawn version, or at a trial while the drive is off the bench, gets 200 with `due_version` null. The drive stays held and is behind, and its fetch gets 404.
 - A hold whose `version` is missing or isn't an integer or null gets 400 before the drive is looked up. Whether the model has that version is checked last, after the 404 and the 409.
 - `HEAD /gains` sends no set, so it isn't recorded as a fetch, and doesn't make a trial tried.
 - Other programs that write to the database are trusted. README.md says what they could do.

@@ -111,7 +111,7 @@ Engineers are shown a version's `stage`, `released_by`, `released_at`, `withdraw
 | `due_version` | The version that it would be sent now, or null if there's none or it's revoked |
 | `fetched_version`, `fetched_at` | The last set that it was sent, and when, or null |
 
-A drive is *behind* if it's in service and its `fetched_version` differs from its `due_version`. Null differs from any number.
+A drive is *behind* if it's in service and its `fetched_version` differs from its `due_version`. Null differs from any number. One that's in service and held is also behind whenever its `due_version` is null.
 
 The reply to a hold, a bench move or a revocation shows the drive as that change left it, with every fetch and key that came before.
 
@@ -125,7 +125,7 @@ To keep a drive at the version that its machine was signed off with, hold it. Se
 
 That version is then the drive's newest set, whatever is released or tried later, and `due_version` and `behind` follow it. The drive needn't have fetched it before. A hold outlasts a new key, and a revoked drive still shows it. A `version` that's missing, or that the drive's model doesn't have, gets 400.
 
-**A hold doesn't override a version's stage.** If the held version is withdrawn, or is a trial and the drive is off the bench, the drive gets 404, and never another version. It stays held, and its `due_version` is null, so it's behind if it has ever fetched. Such a hold is accepted, so look at `due_version` in the reply.
+**A hold doesn't override a version's stage.** If the held version is withdrawn, or is a trial and the drive is off the bench, the drive gets 404, and never another version. It stays held, and its `due_version` is null, so it's behind, even if it has never fetched. Such a hold is accepted, so look at `due_version` in the reply.
 
 ## What's proved and what's tested
 **Proved,** for every input:

@@ -151,7 +151,10 @@ fn list_drives(
 ) -> Page<DriveView> {
   var listed = statuses(engineer, model)
   if filter.behind == "true" {
-    listed = listed.where("revoked_at is null and fetched_version is distinct from due_version")
+    listed = listed.where("""
+      revoked_at is null and (fetched_version is distinct from due_version
+        or (held_version is not null and due_version is null))
+      """)
   }
 
   page = db.snapshot(tx => {
