@@ -105,6 +105,29 @@ test "an admin who has left can be shut out by a new one" {
   })
 }
 
+// Restarts the server with this name in its ADMIN settings, and says whether it warned.
+fn warns_at_start(name: Str) -> Bool {
+  since = scenarios.checkpoint()
+  start(["ADMIN_NAME={name}", "ADMIN_PASSWORD={password_of(name)}"])
+  expect anonymous().get("/healthz").status() == 200
+  since.was_logged("WARNING")
+}
+
+test "a restart only warns if no working admin has the name" {
+  with_server(() => {
+    ann = new_engineer("ann")
+    expect not warns_at_start("admin")
+    expect warns_at_start("ann") and ann.get("/engineers").status() == 403
+    for name in ["boss", "boss", "admin"] { expect not warns_at_start(name) }
+
+    boss = log_in("boss")
+    expect boss.get("/engineers").int_at("items.size") == 3
+    expect disable(boss, "admin").status() == 204
+    expect warns_at_start("admin")
+    expect anonymous().post("/login", credentials("admin")).status() == 403
+  })
+}
+
 type AdminName = admin | bea | cy
 type Starts = List<AdminName> where it.size <= 4
 
