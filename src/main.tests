@@ -156,6 +156,48 @@ test "whoever runs the server can shut out every account, and none can stop them
   })
 }
 
+// Each is one account's name, however it's typed.
+table Account | name: Str         | retyped: Str {
+  admin       | "admin"           | "ADMIN"
+  ann         | "ann"             | "Ann"
+  accented    | "éva"             | "Éva"
+  address     | "ops@example.com" | "Ops@Example.com"
+}
+
+type AccountStep = start_as(Account) | start_as_retyped(Account) | shut_out(Account)
+type AccountSteps = List<AccountStep> where it.size <= 5
+
+fn works_as_admin(name: Str, password: Str) -> Bool {
+  login =
+    anonymous().post("/login", json.object().put("name", name).put("password", password).finish())
+  login.status() == 200 and as_user(name).with_login(login).get("/engineers").status() == 200
+}
+
+test "whatever came before, a start warns just when its name doesn't work as an admin's" (
+  steps: AccountSteps,
+) {
+  set_time_limit(5m)
+  with_server(() => {
+    _ = new_engineer("ann")
+    for account in Account.all { _ = warns_at_start(account.name) }
+    operator = start_with_admin("operator")
+    for step in steps + Account.all.map(account => AccountStep.start_as_retyped(account)) {
+      (account, typed) = match step {
+        :start_as(named) => (named, named.name)
+        :start_as_retyped(named) => (named, named.retyped)
+        :shut_out(named) => {
+          expect disable(operator, named.name).status() == 204
+          continue
+        }
+      }
+
+      expect warns_at_start(typed) != works_as_admin(typed, password_of(account.name))
+    }
+
+    expect operator.get("/engineers").int_at("items.size") == Account.all.size + 1
+  })
+}
+
 test "a session ends at a logout, at a new password, and after 12 hours" {
   with_server(() => {
     (first, second, third) = (new_engineer("ann"), log_in("ann"), log_in("ann"))
