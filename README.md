@@ -9,7 +9,7 @@ An HTTP service on Postgres that stores versioned current-loop gain sets for mot
     export ADMIN_NAME=admin ADMIN_PASSWORD='choose a long password'
     tmp/main
 
-The ADMIN settings add an admin, once for each name. To replace an admin who has left or lost their password, restart with a name that no account has, log in by it, and disable the old one.
+The ADMIN settings add an admin, once for each name. If an ordinary engineer or a disabled account has that name, the server adds nobody, logs a warning and starts anyway. To replace an admin who has left or lost their password, restart with a name that no account has, log in by it, and disable the old one.
 
 The server listens on 127.0.0.1:8080 unless you set HOST and PORT, and HOSTS lists the names that it answers to.
 

@@ -1,5 +1,6 @@
 // Engineers' accounts. Nobody signs up by themselves: an admin adds them.
 import json { Json, RawJson }
+import settings
 import server/account { Password }
 import server/db { Tx }
 import server/http { Anyone, NoLimit, Request, Response }
@@ -26,6 +27,16 @@ pub fn add_routes(edit router: http.Router<Text>) {
 pub fn add_admin_from_settings() {
   highest = members_sql.list().items.map(member => member.role).max() else 0
   role = max(highest + 1, access.admin_role)
+
+  // The library warns unless the name's admin has that role, so an earlier one is looked for here.
+  // Any that another copy adds after this has the same role, since the roles were read first.
+  name = settings.text("ADMIN_NAME") else return
+  if members_sql.by_name(name) is some(member)
+      and member.role >= access.admin_role
+      and not member.disabled {
+    return
+  }
+
   members.add_admin_from_env("ADMIN_NAME", "ADMIN_PASSWORD", accounts, role)
 }
 
