@@ -1222,6 +1222,31 @@ test "a withdrawal is for good, and drives go back to the set before it, or to n
   })
 }
 
+const no_set_for_it: Str = "this drive's model has no gain set that it may be sent"
+
+const no_set_for_its_hold: Str =
+  "this drive is held at a version that's withdrawn or isn't released"
+
+fn is_refused(drive: TestClient, why: Str) -> Bool {
+  reply = drive.get("/gains")
+  reply.status() == 404 and reply.text_at("error") == why
+}
+
+test "a drive that's due nothing isn't told that its model has no sets" {
+  with_server(() => {
+    ann = engineer_with_models()
+    (id, drive) = new_drive(ann, "vx", "V")
+    expect is_refused(drive, no_set_for_it) and behind(ann, "vx").is_empty()
+    _ = publish_trial(ann, "vx")
+    expect is_refused(drive, no_set_for_it) and behind(ann, "vx").is_empty()
+    expect publish(ann, "vx").status() == 201 and withdraw(ann, "vx", 2).status() == 200
+    expect is_refused(drive, no_set_for_it) and behind(ann, "vx").is_empty()
+
+    _ = hold(ann, id, 2)
+    expect is_refused(drive, no_set_for_its_hold) and behind(ann, "vx") == [id]
+  })
+}
+
 test "a reason has 1 to 500 characters, and isn't blank" {
   with_server(() => {
     ann = engineer_with_sets()
