@@ -2313,9 +2313,13 @@ fn PlainRig.poll(edit self, slot: Slot) {
     return
   }
 
-  due = @due(drive)
-  expect fetch(drive.key) == due
-  version = due else return
+  version = @due(drive) else {
+    why = if drive.held is none { no_set_for_it } else { no_set_for_its_hold }
+    expect is_refused(drive.key, why)
+    return
+  }
+
+  expect fetch(drive.key) == version
   if drive.bench { @sets[Int(drive.model)][version - 1].is_tried = true }
   @drives[slot].fetched = version
 }
