@@ -54,5 +54,6 @@ None.
 - Each twin has its own `bench`, its own hold and its own last fetch. A revoked drive keeps the `bench` and the `held_version` that it had, and its unit's new drive starts off the bench, with no hold and no fetch.
 - A hold at a withdrawn version, or at a trial while the drive is off the bench, gets 200 with `due_version` null. The drive stays held and is behind, and its fetch gets 404.
 - A hold whose `version` is missing or isn't an integer or null gets 400 before the drive is looked up. Whether the model has that version is checked last, after the 404 and the 409.
+- A drive that isn't held and is due nothing gets 404 "this drive's model has no gain set that it may be sent", whether its model has no sets, or only trials and withdrawn ones.
 - `HEAD /gains` sends no set, so it isn't recorded as a fetch, and doesn't make a trial tried.
 - Other programs that write to the database are trusted. README.md says what they could do.

@@ -388,7 +388,7 @@ fn due_version(edit tx: Tx, drive: access.Drive) -> Version {
 
 fn nothing_due(drive: access.Drive) -> error.Error {
   if drive.held_version is none {
-    return error.not_found("this drive's model has no gain set yet")
+    return error.not_found("this drive's model has no gain set that it may be sent")
   }
 
   error.not_found("this drive is held at a version that's withdrawn or isn't released")
