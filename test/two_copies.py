@@ -129,6 +129,7 @@ def check_largest_inputs(token):
         check_upload(token, model, key, proposal(64, 64, kp, ki, MAX_COUNT, MAX_COUNT))
     expect(400, f"/models/{model}/gain-sets", token, proposal(64, 64, "9" * 65_000, "0", 1, 1))
     expect(413, f"/models/{model}/gain-sets", token, proposal(64, 64, "9" * 66_000, "0", 1, 1))
+    expect(400, f"/models/{model}/gain-sets?{'x' * 30_000}", token, proposal(64, 64, "0", "0", 1, 1))
 
     padded = " " * 32_000 + "x" * 100 + " " * 32_000
     assert expect(201, f"/models/{model}/drives", token, {"serial": padded})["serial"] == "x" * 100
@@ -245,6 +246,38 @@ def check_holds_while_drives_poll(token):
         finished.result()
 
 
+def check_replies_while_a_drive_polls(token, model):
+    """Each change leaves the drive with nothing to fetch, so the list then shows it as at that change."""
+    drive, key = new_model_and_drive(token, model)
+    sets, sent = f"/models/{model}/gain-sets", {**proposal(16, 15, "0.25", "0.5", 1, 1), "trial": True}
+    for _ in range(2):
+        expect(201, sets, token, sent)
+    expect(200, f"{sets}/1/withdraw", token, {"reason": "rings"})
+    changes = [("hold", {"version": 1}), ("bench", {"bench": False})] * 5 + [("revoke", {})]
+    revoking, done = threading.Event(), threading.Event()
+
+    def poll(copy):
+        while not done.is_set():
+            status = call("/gains", key, copy=copy)[0]
+            assert status in (200, 404) or (status == 401 and revoking.is_set()), status
+
+    with ThreadPoolExecutor(64) as pool:
+        polls = [pool.submit(poll, n % 2) for n in range(64)]
+        try:
+            for route, body in changes:
+                expect(200, f"/drives/{drive}/bench", token, {"bench": True})
+                expect(200, f"/drives/{drive}/hold", token, {"version": None}, copy=1)
+                expect(200, "/gains", key)
+                if route == "revoke":
+                    revoking.set()
+                reply = expect(200, f"/drives/{drive}/{route}", token, body)
+                assert [reply] == expect(200, f"/models/{model}/drives", token, copy=1)["items"]
+        finally:
+            done.set()
+    for finished in polls:
+        finished.result()
+
+
 def main():
     settings = {**os.environ, "ADMIN_NAME": "admin", "ADMIN_PASSWORD": PASSWORD}
     servers = [
@@ -261,6 +294,8 @@ def main():
         check_racing_registrations(token)
         check_stages_while_drives_poll(token)
         check_holds_while_drives_poll(token)
+        for n in range(4):
+            check_replies_while_a_drive_polls(token, f"hammered-{n}")
     finally:
         for server in servers:
             server.terminate()
