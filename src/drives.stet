@@ -151,9 +151,11 @@ fn list_drives(
 ) -> Page<DriveView> {
   var listed = statuses(engineer, model)
   if filter.behind == "true" {
+    // A held drive that has never fetched is behind even if it's due nothing, and one that has
+    // fetched differs from a null anyway. So `due_version`, which is slow, is only named once.
     listed = listed.where("""
       revoked_at is null and (fetched_version is distinct from due_version
-        or (held_version is not null and due_version is null))
+        or (held_version is not null and fetched_version is null))
       """)
   }
 
