@@ -12,7 +12,7 @@ limits src/main.stet
   // Only the routes that manage a drive may make, list or remove its key.
   only src/drives may use api_keys_sql.device_key_rights, api_keys_sql.list_device_keys, api_keys_sql.revoke_device_keys
 
-  // Writes take turns by locking a model or a drive. A drive's fetch is one, since it's recorded.
+  // Writes take turns by their own locks. A drive's fetch is a write, since it's recorded.
   only src/main may use db.all_read_committed
   only src/gain_sets may use db.beside_the_request
   nobody may use other opt-outs

@@ -118,10 +118,21 @@ fn in_service_as(
     """)
 }
 
+// Has registrations of one unit take turns. It may have no row to lock.
+fn lock_unit(edit tx: Tx, model: Str, serial: Str) {
+  unit = "{model} {trimmed(serial).lower_ascii()}"
+  tx.execute("select pg_advisory_xact_lock(hashtextextended({unit}, 0))")
+}
+
+fn serial_taken() -> error.Error {
+  error.conflict("that drive is already in service", code: "serial_taken")
+}
+
 fn register(engineer: Engineer, edit tx: Tx, model: Str, new: NewDrive) -> Created<DriveView> {
-  models.lock(engineer, edit tx, model)
+  models.check_exists(engineer, edit tx, model)
+  lock_unit(edit tx, model, new.serial)
   if not tx.all<Int>("select id from {in_service_as(engineer, model, new.serial)}").is_empty() {
-    fail error.conflict("that drive is already in service", code: "serial_taken")
+    fail serial_taken()
   }
 
   // The id is taken if another program stored a drive under an id of its own choosing. Each try
@@ -130,7 +141,10 @@ fn register(engineer: Engineer, edit tx: Tx, model: Str, new: NewDrive) -> Creat
     added = tx.execute_one<Drive>("""
       insert into {access.drives(engineer)} (model, serial) values ({model}, {trimmed(new.serial)})
       on conflict (id) do nothing returning *
-      """)
+      """) catch error.Error { status: 409, .. } {
+      fail serial_taken()  // Another program has just stored this serial, without the lock.
+    }
+
     if added is some(drive) {
       return Created(drive.status(engineer, edit tx).view(key: none))
     }

@@ -41,8 +41,8 @@ fn main() {
   // Check the settings first, since a migration can't be undone.
   http_config.validate(host)
 
-  // Each statement sees all that was committed before it. So a handler first locks the model or the
-  // drive that it changes, and what it then reads is up to date, and still true when it commits.
+  // Each statement sees all that was committed before it. So a handler first locks the model, unit
+  // or drive that it changes, and what it then reads is up to date, and still true when it commits.
   // A serializable one wouldn't see a fetch that it had waited for.
   var opened = db.open_from_settings(db.all_read_committed())
   opened.migrate<database.Migrations>()

@@ -879,6 +879,14 @@ test "of registrations of one unit at the same time, only one succeeds" {
   })
 }
 
+test "a serial is called taken if another program stores it during its registration" {
+  with_server(() => {
+    ann = engineer_with_sets()
+    importing: sql.Statement = "insert into drive values (100, 'mx', 'SN 1')"
+    expect is_taken(in_line_behind(importing, 1, _ => register(ann, "mx", "SN 1"))[0])
+  })
+}
+
 test "revoking a drive again doesn't cut off its unit's new drive" {
   with_server(() => {
     ann = engineer_with_sets()
@@ -1983,22 +1991,31 @@ test "a drive from before there were holds isn't held, and a hold outlasts a res
 
 // Sends each request once those before it are waiting for the drive's row, and then lets them go.
 fn in_line(id: Int, count: Int, send: concurrent fn(Int) -> Reply) -> List<Reply> {
+  in_line_behind("select id from drive where id = {id} for update", count, send)
+}
+
+// The same, for whatever a statement locks. It's committed once they're all waiting.
+fn in_line_behind(
+  locking: sql.Statement,
+  count: Int,
+  send: concurrent fn(Int) -> Reply,
+) -> List<Reply> {
   replies = tasks.map_index(count + 1, i => {
     wait(1s * i)
     if i > 0 { return some(send(i - 1)) }
-    lock_until_waited_for(id, count)
+    lock_until_waited_for(locking, count)
     none
   })
 
   replies.filter_map(reply => reply)
 }
 
-fn lock_until_waited_for(id: Int, count: Int) {
+fn lock_until_waited_for(locking: sql.Statement, count: Int) {
   var opened = test_db.of_scene()
   opened.idle_transaction_timeout = none
   with db.Pool = db.new_pool(), db.Db = opened {
     db.transaction_no_retry(tx => {
-      _ = tx.one<Int>("select id from drive where id = {id} for update")
+      _ = tx.execute_and_count(locking)
       wait(500ms)
       for waiting in 1..=count {
         wait(1s)

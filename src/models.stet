@@ -46,8 +46,8 @@ pub fn check_exists(engineer: Engineer, edit tx: Tx, name: Str) {
   _ = error.found(tx.one<Model>("select * from {access.models(engineer)} where name = {name}"))
 }
 
-// Like `check_exists`, and locks the model until the commit. So changes to its versions, and its
-// registrations, take turns across all copies of the server. A fetch doesn't wait for them.
+// Like `check_exists`, and locks the model until the commit. So changes to its versions take turns
+// across all copies of the server. A fetch or a change to a drive doesn't wait for them.
 pub fn lock(engineer: Engineer, edit tx: Tx, name: Str) {
   named = access.models(engineer).where("name = {name}")
   _ = error.found(tx.one<Model>("select * from {named} for no key update"))
