@@ -2085,6 +2085,25 @@ test "revocations of twins in line all show the fetch ahead of them, and the sam
   })
 }
 
+test "a revocation that's overtaken by another doesn't cut off its unit's new drive" {
+  with_server(() => {
+    ann = engineer_with_sets()
+    id = register(ann, "mx", "SN 1").int_at("id")
+
+    // The revocation can still read the drive as in service, but can't lock anything until after
+    // this.
+    overtaking: sql.Statement = """
+      do $$ begin
+        lock table drive in exclusive mode;
+        update drive set revoked_at = now();
+        insert into drive values (100, 'mx', 'sn 1');
+      end $$
+      """
+    expect is_as_listed(ann, in_line_behind(overtaking, 1, _ => revoke(ann, id))[0])
+    expect is_in_service("mx", "sn 1")
+  })
+}
+
 test "a change shows the key that works, even one that an older build made" {
   with_server(() => {
     (ann, admin) = (engineer_with_sets(), log_in("admin"))
