@@ -17,6 +17,8 @@ The server listens on 127.0.0.1:8080 unless you set HOST and PORT, and HOSTS lis
 
 **When you upgrade from a build without holds, stop the older copies before the first hold.** One that's still serving would send a held drive its model's newest set. It can't be started again either. No stored drive is held.
 
+**When you upgrade from a build without the table `last_key`, stop the older copies before engineers use the new ones.** The two don't take the same locks, so an upload or a registration that's sent to each at the same moment could fail, or store one unit twice.
+
 ## Using it
 Log in, add a model, and publish a set:
 
@@ -170,6 +172,8 @@ Those rules stop mistakes, and not someone who sets out to break them. Whoever o
 - That a drive can't tell when another model gets a set, and that a revoked drive can't tell when its own does.
 - Accounts, keys, and which signed-in callers may use each route. That includes keeping a drive's key from doing an engineer's work, and shutting out an admin.
 - Listing models, versions and drives, and who made each drive's key.
+- That an upload with a query is refused, what a drive that's due nothing is told, and when a start warns about the admin's name.
+- That the reply to a hold, a bench move or a revocation shows every fetch and key before it, and that a drive's polling fails none of them. Replies are compared with the list of drives, after requests that queue for one drive, and while it polls two copies of the built program.
 - Uploads, fetches, releases, withdrawals, holds, registrations and revocations that race, lost replies, and crashes.
 
 A change doesn't stop a read that's already under way:
