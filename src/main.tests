@@ -15,8 +15,8 @@ with scenarios
 // The test database accepts any client, so its password is empty.
 with Keys, KeyChecks = FakeKeys.with_keys([("DATABASE_URL", "".bytes)])
 
-fn admin_settings() -> List<Text> {
-  ["ADMIN_NAME=admin", "ADMIN_PASSWORD={password_of("admin")}"]
+fn admin_settings(name: Str = "admin") -> List<Text> {
+  ["ADMIN_NAME={name}", "ADMIN_PASSWORD={password_of(name)}"]
 }
 
 fn with_server(scene: fn()) {
@@ -62,10 +62,10 @@ test "only an admin adds engineers, and a disabled one is shut out" {
   })
 }
 
-// Restarts the server with this name in its ADMIN settings, and logs in by it.
-fn start_with_admin(name: Str) -> TestClient {
-  start(["ADMIN_NAME={name}", "ADMIN_PASSWORD={password_of(name)}"])
-  log_in(name)
+// Restarts the server with this name in its ADMIN settings.
+fn start_with_admin(name: Str) {
+  start(admin_settings(name))
+  expect anonymous().get("/healthz").status() == 200
 }
 
 fn id_of(admin: TestClient, name: Str) -> Text {
@@ -95,21 +95,19 @@ test "the list shows an engineer as adding them did, and says when they're disab
 test "an admin who has left can be shut out by a new one" {
   with_server(() => {
     leaver = log_in("admin")
-    successor = start_with_admin("successor")
-    expect disable(successor, "admin").status() == 204
+    start_with_admin("successor")
+    expect disable(log_in("successor"), "admin").status() == 204
     expect add_model(leaver, "mx").status() == 401
 
     // Their old settings don't let them back in.
-    start(admin_settings())
+    start_with_admin("admin")
     expect anonymous().post("/login", credentials("admin")).status() == 403
   })
 }
 
-// Restarts the server with this name in its ADMIN settings, and says whether it warned.
 fn warns_at_start(name: Str) -> Bool {
   since = scenarios.checkpoint()
-  start(["ADMIN_NAME={name}", "ADMIN_PASSWORD={password_of(name)}"])
-  expect anonymous().get("/healthz").status() == 200
+  start_with_admin(name)
   since.was_logged("WARNING")
 }
 
@@ -136,11 +134,13 @@ test "whoever runs the server can shut out every account, and none can stop them
   with_server(() => {
     var names: List<Text> = ["admin"]
     for admin in starts {
-      _ = start_with_admin(admin.name)
+      start_with_admin(admin.name)
+      _ = log_in(admin.name)
       names.push_unique(admin.name)
     }
 
-    operator = start_with_admin("operator")
+    start_with_admin("operator")
+    operator = log_in("operator")
     for name in names { expect disable(log_in(name), "operator").status() == 403 }
     expect disable(operator, "operator").status() == 403
 
@@ -179,8 +179,9 @@ test "whatever came before, a start warns just when its name doesn't work as an 
   set_time_limit(5m)
   with_server(() => {
     _ = new_engineer("ann")
-    for account in Account.all { _ = warns_at_start(account.name) }
-    operator = start_with_admin("operator")
+    for account in Account.all { start_with_admin(account.name) }
+    start_with_admin("operator")
+    operator = log_in("operator")
     for step in steps + Account.all.map(account => AccountStep.start_as_retyped(account)) {
       (account, typed) = match step {
         :start_as(named) => (named, named.name)
@@ -225,7 +226,7 @@ test "a model's name fits in a path, and is unique whatever its case" {
     admin = log_in("admin")
     expect add_model(anonymous(), "MX-200").status() == 401
     expect add_model(admin, "MX-200").text_at("name") == "MX-200"
-    expect add_model(admin, "mx-200").text_at("code") == "name_taken"
+    expect is_conflict(add_model(admin, "mx-200"), "name_taken")
     expect add_model(admin, "m".repeat(100)).status() == 201
     for name in ["", "..", "a/b", "a b", "é"] { expect add_model(admin, name).status() == 400 }
     expect add_model(admin, "m".repeat(101)).status() == 400
@@ -322,8 +323,7 @@ test "a malformed upload is told which field is wrong" {
       ("format.word_bits", proposal().replace("16", "65")),
       ("format.fraction_bits", proposal().replace("15", "-1")),
     ] {
-      reply = publish(ann, "mx", body)
-      expect reply.status() == 400 and reply.text_at("field") == field
+      expect is_bad(publish(ann, "mx", body), field)
     }
   })
 }
@@ -337,7 +337,7 @@ test "a gain that's neither a number nor a string is told that it may be either"
       ("kp", proposal(kp: `{"value":1}`)),
     ] {
       reply = publish(ann, "mx", body)
-      expect reply.status() == 400 and reply.text_at("field") == field
+      expect is_bad(reply, field)
       expect reply.text_at("error") == "{field}: must be a number or a string"
     }
   })
@@ -365,16 +365,28 @@ fn run_sql(statement: sql.Statement) {
   with db.Pool = db.new_pool(), db.Db = test_db.of_scene() { _ = db.execute(statement) }
 }
 
+const between_names = ascii_set_where(c => not (c is 'a'..='z' | '_'))
+
+// Whether the database refuses a statement by the rule that has just this name.
 fn breaks(rule: Str, statement: sql.Statement) -> Bool {
-  run_sql(statement) catch e { return e.operator_message().contains(rule) }
+  run_sql(statement) catch e {
+    return e.operator_message().split_in(between_names).has(rule)
+  }
+
   false
 }
 
-fn copy_of_first_set(version: Int, kp_raw: Int, steps: Int) -> sql.Statement {
+// Stores mx's version 1 again, with these values. The defaults are those of `proposal()`.
+fn copy_of_first_set(
+  version: Int,
+  model: Str = "mx",
+  kp_raw: Int = 8_192,
+  steps: Int = 63,
+) -> sql.Statement {
   """
     insert into gain_set
-    select model, {version}, word_bits, fraction_bits, {kp_raw}, ki_raw, max_error, {steps}, published_by
-    from gain_set where version = 1
+    select {model}, {version}, word_bits, fraction_bits, {kp_raw}, ki_raw, max_error, {steps}, published_by
+    from gain_set where model = 'mx' and version = 1
     """
 }
 
@@ -382,13 +394,13 @@ test "the database keeps published versions as they are, and refuses unsafe ones
   with_server(() => {
     _ = publish(engineer_with_models(), "mx", proposal(ki: "-0.5"))
     before = test_db.rows("select * from gain_set")
-    expect breaks("gain_set_never_changes", "update gain_set set kp_raw = 0")
+    expect breaks("gain_set_never_changes_but_for_its_stage", "update gain_set set kp_raw = 0")
     expect breaks("gain_set_is_kept", "delete from gain_set")
-    expect breaks("integrator_fits", copy_of_first_set(2, kp_raw: 0, steps: 64))
-    expect breaks("gains_fit_word", copy_of_first_set(2, kp_raw: 32_768, steps: 63))
-    expect breaks("gains_fit_word", copy_of_first_set(2, kp_raw: -32_769, steps: 63))
+    expect breaks("integrator_fits", copy_of_first_set(2, steps: 64))
+    expect breaks("gains_fit_word", copy_of_first_set(2, kp_raw: 32_768))
+    expect breaks("gains_fit_word", copy_of_first_set(2, kp_raw: -32_769))
     expect test_db.rows("select * from gain_set") == before
-    run_sql(copy_of_first_set(2, kp_raw: -32_768, steps: 63))
+    run_sql(copy_of_first_set(2, kp_raw: -32_768))
     expect test_db.rows("select * from gain_set").size == 2
   })
 }
@@ -410,30 +422,22 @@ test "a set that the database would store differently isn't published" {
   })
 }
 
-fn copy_of_first_mx_set(model: Str, version: Int) -> sql.Statement {
-  """
-    insert into gain_set
-    select {model}, {version}, word_bits, fraction_bits, kp_raw, ki_raw, max_error, steps, published_by
-    from gain_set where model = 'mx' and version = 1
-    """
-}
-
 test "the database only takes a model's next version" {
   with_server(() => {
     ann = engineer_with_models()
     _ = publish(ann, "mx")
     for version in [7, 3] {
-      expect breaks("versions_have_no_gaps", copy_of_first_mx_set("mx", version))
+      expect breaks("versions_have_no_gaps", copy_of_first_set(version))
     }
 
     // Another model's version 1 doesn't count.
-    expect breaks("versions_have_no_gaps", copy_of_first_mx_set("vx", 2))
-    expect breaks("gain_set_pkey", copy_of_first_mx_set("mx", 1))
-    expect breaks("gain_set_version_check", copy_of_first_mx_set("vx", 0))
+    expect breaks("versions_have_no_gaps", copy_of_first_set(2, "vx"))
+    expect breaks("gain_set_pkey", copy_of_first_set(1))
+    expect breaks("gain_set_version_check", copy_of_first_set(0, "vx"))
     expect test_db.rows("select * from gain_set").size == 1
 
-    run_sql(copy_of_first_mx_set("mx", 2))
-    run_sql(copy_of_first_mx_set("vx", 1))
+    run_sql(copy_of_first_set(2))
+    run_sql(copy_of_first_set(1, "vx"))
     expect publish(ann, "mx").int_at("version") == 3
   })
 }
@@ -448,7 +452,7 @@ test "a database that got a gap before that rule still starts, and counts on fro
     """
   test_db.run(main, steps, settings: admin_settings(), inserts: [old_rows], () => {
     expect publish(log_in("admin"), "mx").int_at("version") == 8
-    expect breaks("versions_have_no_gaps", copy_of_first_mx_set("mx", 10))
+    expect breaks("versions_have_no_gaps", copy_of_first_set(10))
   })
 }
 
@@ -496,12 +500,12 @@ test "a model has one drive in service for each serial number" {
   with_server(() => {
     ann = engineer_with_models()
     id = register(ann, "mx", "SN 1").int_at("id")
-    expect register(ann, "mx", "SN 1").text_at("code") == "serial_taken"
+    expect is_taken(register(ann, "mx", "SN 1"))
     expect register(ann, "vx", "SN 1").status() == 201
     expect register(ann, "zx", "SN 1").status() == 404
     expect register(ann, "mx", " ").status() == 400
 
-    expect ann.post("/drives/{id}/revoke", "").status() == 200
+    expect revoke(ann, id).status() == 200
     expect register(ann, "mx", "SN 1").int_at("id") != id
     listed = ann.get("/models/mx/drives")
     expect listed.int_at("items.size") == 2
@@ -535,7 +539,7 @@ test "a serial number is refused just when that drive is in service" (changes: C
     for change in changes {
       match change {
         :add(model, unit) => if is_in_service(model.name, unit.name) {
-          expect register(ann, model.name, unit.name).text_at("code") == "serial_taken"
+          expect is_taken(register(ann, model.name, unit.name))
         } else {
           expect register(ann, model.name, unit.name).status() == 201
           expect is_in_service(model.name, unit.name)
@@ -544,7 +548,7 @@ test "a serial number is refused just when that drive is in service" (changes: C
           insert into drive (id, model, serial) values ({id}, {model.name}, {unit.name})
           on conflict do nothing
           """)
-        :retire(id) => _ = ann.post("/drives/{id}/revoke", "")
+        :retire(id) => _ = revoke(ann, id)
       }
     }
   })
@@ -556,11 +560,11 @@ test "a drive keeps its model, and its revocation is final" {
     id = register(ann, "mx", "SN 1").int_at("id")
     expect breaks("drive_keeps_its_model", "update drive set model = 'vx'")
 
-    revoked = ann.post("/drives/{id}/revoke", "")
+    revoked = revoke(ann, id)
     wait(1m)
-    expect ann.post("/drives/{id}/revoke", "").body == revoked.body
+    expect revoke(ann, id).body == revoked.body
     expect breaks("revocation_is_final", "update drive set revoked_at = null")
-    expect ann.post("/drives/{id + 1}/revoke", "").status() == 404
+    expect revoke(ann, id + 1).status() == 404
   })
 }
 
@@ -617,11 +621,11 @@ test "an unsafe set isn't sent to a drive, even if it gets into the database" {
     drive = new_drive(ann, "mx").1
     run_sql("alter table gain_set drop constraint integrator_fits, drop constraint gains_fit_word")
 
-    run_sql(copy_of_first_set(2, kp_raw: 0, steps: 64))
+    run_sql(copy_of_first_set(2, steps: 64))
     expect drive.get("/gains").status() == 500
-    run_sql(copy_of_first_set(3, kp_raw: 32_768, steps: 63))
+    run_sql(copy_of_first_set(3, kp_raw: 32_768))
     expect drive.get("/gains").status() == 500
-    run_sql(copy_of_first_set(4, kp_raw: 32_767, steps: 63))
+    run_sql(copy_of_first_set(4, kp_raw: 32_767))
     expect drive.get("/gains").int_at("version") == 4
   })
 }
@@ -687,10 +691,10 @@ test "a revoked drive gets nothing, and the others carry on" {
     ((id, revoked), (_, other)) = (new_drive(ann, "mx"), new_drive(ann, "mx", "SN 2"))
     expect revoked.get("/gains").status() == 200
 
-    expect ann.post("/drives/{id}/revoke", "").status() == 200
+    expect revoke(ann, id).status() == 200
     expect revoked.get("/gains").status() == 401 and other.get("/gains").status() == 200
     expect test_db.rows("select id from st_key").size == 1
-    expect ask_for_key(ann, id).text_at("code") == "revoked"
+    expect is_conflict(ask_for_key(ann, id), "revoked")
 
     // Registering its serial number again doesn't bring the old key back.
     expect new_drive(ann, "mx").1.get("/gains").status() == 200
@@ -726,7 +730,7 @@ test "a drive's id can't be freed, and so its key can't pass to another row" {
     for_mx = publish(ann, "mx")
     _ = publish(ann, "vx")
     (id, drive) = new_drive(ann, "mx")
-    _ = ann.post("/drives/{new_drive(ann, "mx", "SN 2").0}/revoke", "")
+    _ = revoke(ann, new_drive(ann, "mx", "SN 2").0)
     before = test_db.rows("select * from drive order by id")
 
     expect breaks("drive_is_kept", "delete from drive where revoked_at is null")
@@ -862,8 +866,7 @@ test "a serial that's blank, is too long or has a control character is refused" 
   with_server(() => {
     ann = engineer_with_sets()
     for serial in ["SN\n2", "SN\u{0}2", "SN\u{7f}", "SN\u{c}", " \t", "\u{a0}", "x".repeat(101)] {
-      reply = register(ann, "mx", serial)
-      expect reply.status() == 400 and reply.text_at("field") == "serial"
+      expect is_bad(register(ann, "mx", serial), "serial")
     }
 
     expect test_db.rows("select * from drive").is_empty()
@@ -1050,7 +1053,7 @@ test "any serial is stored as it's typed between its edges, or else is refused b
     if serial.char_count() <= 100 and serial.char_list().all(c => Int(c) >= 32 and Int(c) != 127) {
       expect reply.status() == 201 and reply.text_at("serial") == serial
     } else {
-      expect reply.status() == 400 and reply.text_at("field") == "serial"
+      expect is_bad(reply, "serial")
     }
   })
 }
@@ -1442,7 +1445,7 @@ test "a set isn't sent unless its fetch is recorded, or recorded unless it can b
     run_sql("drop trigger refuse on last_fetch")
 
     run_sql("alter table gain_set drop constraint integrator_fits")
-    run_sql(copy_of_first_set(2, kp_raw: 0, steps: 64))
+    run_sql(copy_of_first_set(2, steps: 64))
     expect drive.get("/gains").status() == 500
     expect last_fetch(ann) == (none, none)
   })
@@ -2232,7 +2235,7 @@ fn PlainRegistry.act(edit self, ann: TestClient, action: Action) {
     }
     :revoke(pick) => {
       drive = @keys[pick % @keys.size].drive
-      expect ann.post("/drives/{drive}/revoke", "").status() == 200
+      expect revoke(ann, drive).status() == 200
       @revoked.add(drive)
       @end_keys(drive)
     }
@@ -2497,7 +2500,7 @@ test "nobody else can tell that a model has a new set" {
     _ = add_model(ann, "untuned")
     _ = publish(ann, "vx")
     (id, revoked) = new_drive(ann, "mx")
-    _ = ann.post("/drives/{id}/revoke", "")
+    _ = revoke(ann, id)
     outsiders = [revoked, new_drive(ann, "vx").1, new_drive(ann, "untuned").1, anonymous()]
     for outsider in outsiders {
       expect set_bench(outsider, id, true).status() == 401 and hold(outsider, id, 1).status() == 401
@@ -2704,7 +2707,7 @@ test "a key that's made while its drive is being revoked never works" {
       replies = tasks.map_index(2, i => {
         if i == 0 { return ask_for_key(ann, id) }
         wait(2ms * round)
-        bob.post("/drives/{id}/revoke", "")
+        revoke(bob, id)
       })
 
       expect replies[1].status() == 200
@@ -2765,9 +2768,8 @@ test "whatever fails, a publication or a revocation that was acknowledged holds"
     first = publish(ann, "mx")
     ((id, revoked), (_, other)) = (new_drive(ann, "mx"), new_drive(ann, "mx", "SN 2"))
 
-    (second, revocation) = simulate(() => {
-      (publish(ann, "mx", proposal(kp: "0.75")), ann.post("/drives/{id}/revoke", ""))
-    })
+    (second, revocation) =
+      simulate(() => { (publish(ann, "mx", proposal(kp: "0.75")), revoke(ann, id)) })
 
     if second.end is :status(201) { expect other.get("/gains").body == as_fetched(second) }
     if revocation.end is :status(200) { expect revoked.get("/gains").status() == 401 }
