@@ -1,6 +1,5 @@
 // These tests run the real server beside an empty database, on a simulated network and clock.
 import json
-import keys { FakeKeys }
 import sql
 import tasks
 import server/access_test { Customer }
@@ -9,42 +8,19 @@ import server/request_search
 import server/scenarios { Reply, TestClient, anonymous, as_user, kill, start, wait }
 import server/test_db
 import server/two_worlds
-
-with scenarios
-
-// The test database accepts any client, so its password is empty.
-with Keys, KeyChecks = FakeKeys.with_keys([("DATABASE_URL", "".bytes)])
-
-fn admin_settings(name: Str = "admin") -> List<Text> {
-  ["ADMIN_NAME={name}", "ADMIN_PASSWORD={password_of(name)}"]
+import ./tests/helpers {
+  ModelName, add_model, admin_settings, are_null, as_fetched, ask_for_key, behind, breaks,
+  change_password, copy_of_first_set, credentials, disable, engineer_with_models,
+  engineer_with_sets, fetch, hold, id_of, ids_in, in_line, in_line_behind, is_as_listed, is_bad,
+  is_conflict, is_in_service, is_refused, is_released_at_once, is_taken, last_fetch, log_in,
+  new_bench_drive, new_drive, new_engineer, no_set_for_it, no_set_for_its_hold, password_of,
+  proposal, publish, publish_trial, register, release, release_fields, revoke, run_sql, set_bench,
+  shows_no_key, stages_of, standing, with_key, with_server, with_trial, withdraw, withdrawal_fields,
 }
 
-fn with_server(scene: fn()) {
-  test_db.run(main, database.Migrations.steps, settings: admin_settings(), scene)
-}
+with helpers
 
 // ## Engineers
-
-fn password_of(name: Str) -> Text { "the password of {name}" }
-
-fn credentials(name: Str) -> Text {
-  json.object().put("name", name).put("password", password_of(name)).finish()
-}
-
-fn log_in(name: Str) -> TestClient {
-  as_user(name).with_login(anonymous().post("/login", credentials(name)))
-}
-
-fn new_engineer(name: Str) -> TestClient {
-  expect log_in("admin").post("/engineers", credentials(name)).status() == 201
-  log_in(name)
-}
-
-fn change_password(engineer: TestClient, name: Str) -> Reply {
-  change =
-    json.object().put("old_password", password_of(name)).put("new_password", "a better secret")
-  engineer.post("/password", change.finish())
-}
 
 test "only an admin adds engineers, and a disabled one is shut out" {
   with_server(() => {
@@ -66,19 +42,6 @@ test "only an admin adds engineers, and a disabled one is shut out" {
 fn start_with_admin(name: Str) {
   start(admin_settings(name))
   expect anonymous().get("/healthz").status() == 200
-}
-
-fn id_of(admin: TestClient, name: Str) -> Text {
-  listed = admin.get("/engineers")
-  index = List
-      .filled_by(listed.int_at("items.size"), i => listed.text_at("items.{i}.name"))
-      .find(name)
-    else panic("that engineer was added")
-  listed.text_at("items.{index}.id")
-}
-
-fn disable(admin: TestClient, name: Str) -> Reply {
-  admin.post("/engineers/{id_of(admin, name)}/disable", "")
 }
 
 test "the list shows an engineer as adding them did, and says when they're disabled" {
@@ -217,10 +180,6 @@ test "a session ends at a logout, at a new password, and after 12 hours" {
 
 // ## Models
 
-fn add_model(client: TestClient, name: Str) -> Reply {
-  client.post("/models", json.object().put("name", name).finish())
-}
-
 test "a model's name fits in a path, and is unique whatever its case" {
   with_server(() => {
     admin = log_in("admin")
@@ -250,23 +209,6 @@ test "the database never renames or removes a model, even one that nothing refer
 }
 
 // ## Publishing
-
-// Returns an engineer, who has added the models mx and vx.
-fn engineer_with_models() -> TestClient {
-  ann = new_engineer("ann")
-  for name in ["mx", "vx"] { expect add_model(ann, name).status() == 201 }
-  ann
-}
-
-// The body of an upload in Q15. The gains are JSON, so they can be numbers or strings.
-fn proposal(kp: Str = "0.25", ki: Str = "0.5", max_error: Int = 2_048, steps: Int = 63) -> Text {
-  format = `{"word_bits":16,"fraction_bits":15}`
-  "\{\"format\":{format},\"kp\":{kp},\"ki\":{ki},\"max_error\":{max_error},\"steps\":{steps}}"
-}
-
-fn publish(client: TestClient, model: Str, body: Str = proposal()) -> Reply {
-  client.post("/models/{model}/gain-sets", body)
-}
 
 test "each model's accepted sets are numbered from 1" {
   with_server(() => {
@@ -358,36 +300,6 @@ test "a retry doesn't publish twice, even if a reply is lost" {
     expect publish(ann, "mx").int_at("version") == 1
     expect test_db.rows("select * from gain_set").size == 1
   })
-}
-
-// Sends a statement straight to the database, as a faulty route or another program might.
-fn run_sql(statement: sql.Statement) {
-  with db.Pool = db.new_pool(), db.Db = test_db.of_scene() { _ = db.execute(statement) }
-}
-
-const between_names = ascii_set_where(c => not (c is 'a'..='z' | '_'))
-
-// Whether the database refuses a statement by the rule that has just this name.
-fn breaks(rule: Str, statement: sql.Statement) -> Bool {
-  run_sql(statement) catch e {
-    return e.operator_message().split_in(between_names).has(rule)
-  }
-
-  false
-}
-
-// Stores mx's version 1 again, with these values. The defaults are those of `proposal()`.
-fn copy_of_first_set(
-  version: Int,
-  model: Str = "mx",
-  kp_raw: Int = 8_192,
-  steps: Int = 63,
-) -> sql.Statement {
-  """
-    insert into gain_set
-    select {model}, {version}, word_bits, fraction_bits, {kp_raw}, ki_raw, max_error, {steps}, published_by
-    from gain_set where model = 'mx' and version = 1
-    """
 }
 
 test "the database keeps published versions as they are, and refuses unsafe ones" {
@@ -492,10 +404,6 @@ test "a model's history is listed in pages, newest first" {
 
 // ## Drives
 
-fn register(engineer: TestClient, model: Str, serial: Str) -> Reply {
-  engineer.post("/models/{model}/drives", json.object().put("serial", serial).finish())
-}
-
 test "a model has one drive in service for each serial number" {
   with_server(() => {
     ann = engineer_with_models()
@@ -526,11 +434,6 @@ type DriveId = Int where 1 <= it <= 4
 type Unit = first | second | third
 type Change = add(ModelName, Unit) | import_as(DriveId, ModelName, Unit) | retire(DriveId)
 type Changes = List<Change> where it.size <= 10
-
-fn is_in_service(model: Str, serial: Str) -> Bool {
-  rows = test_db.rows("select model, serial from drive where revoked_at is null")
-  rows.any(row => row[0] == model and row[1] == serial)
-}
 
 test "a serial number is refused just when that drive is in service" (changes: Changes) {
   set_time_limit(5m)
@@ -569,30 +472,6 @@ test "a drive keeps its model, and its revocation is final" {
 }
 
 // ## Keys and fetching
-
-fn ask_for_key(engineer: TestClient, id: Int, name: Str = "ann") -> Reply {
-  engineer.post("/drives/{id}/key", json.object().put("password", password_of(name)).finish())
-}
-
-fn with_key(reply: Reply) -> TestClient {
-  as_user("drive").with_header("authorization", "Bearer {reply.text_at("key")}")
-}
-
-// Returns the new drive's id, and a client that has its key.
-fn new_drive(ann: TestClient, model: Str, serial: Str = "SN 1") -> (Int, TestClient) {
-  id = register(ann, model, serial).int_at("id")
-  (id, with_key(ask_for_key(ann, id)))
-}
-
-const fields_for_drives: [Str] = [
-  "model", "version", "format", "kp", "ki", "kp_raw", "ki_raw", "max_error", "steps",
-  "published_by", "published_at",
-]
-
-// The whole body that a drive gets for the version that an engineer was shown.
-fn as_fetched(shown: Reply) -> Text {
-  "\{{fields_for_drives.map(name => "\"{name}\":{shown.json_at(name)}").join(",")}}"
-}
 
 test "a drive gets the newest set for its own model, and no other" {
   with_server(() => {
@@ -784,11 +663,6 @@ test "a drive's key outlasts the engineer who made it" {
   })
 }
 
-// `at` is where the drive is in a list, as in "items.0.".
-fn shows_no_key(reply: Reply, at: Str = "") -> Bool {
-  reply.json_at("{at}key_made_by") == "null" and reply.json_at("{at}key_made_at") == "null"
-}
-
 test "a drive shows who made the key that works for it, and nothing of the key" {
   with_server(() => {
     (ann, admin) = (engineer_with_sets(), log_in("admin"))
@@ -832,17 +706,6 @@ fn key_made_at(listed: Reply) -> Moment {
 }
 
 // ## One unit is one drive
-
-// Returns an engineer, who has published a set for each of mx and vx.
-fn engineer_with_sets() -> TestClient {
-  ann = engineer_with_models()
-  for model in ["mx", "vx"] { expect publish(ann, model).status() == 201 }
-  ann
-}
-
-fn revoke(engineer: TestClient, id: Int) -> Reply { engineer.post("/drives/{id}/revoke", "") }
-
-fn is_taken(reply: Reply) -> Bool { is_conflict(reply, "serial_taken") }
 
 test "a serial is trimmed, and names the same unit whatever the case of A to Z" {
   with_server(() => {
@@ -1060,31 +923,6 @@ test "any serial is stored as it's typed between its edges, or else is refused b
 
 // ## Stages
 
-// The body of an upload with `trial`, whose value is JSON.
-fn with_trial(trial: Str, body: Str = proposal()) -> Text { "\{\"trial\":{trial},{body[1..]}" }
-
-fn publish_trial(engineer: TestClient, model: Str) -> Reply {
-  publish(engineer, model, with_trial("true"))
-}
-
-fn are_null(reply: Reply, fields: [Str]) -> Bool {
-  fields.all(field => reply.json_at(field) == "null")
-}
-
-const release_fields: [Str] = ["released_by", "released_at"]
-const withdrawal_fields: [Str] = ["withdrawn_by", "withdrawn_at", "withdrawn_reason"]
-
-fn is_released_at_once(shown: Reply) -> Bool {
-  shown.text_at("stage") == "released"
-    and shown.text_at("released_by") == shown.text_at("published_by")
-    and shown.text_at("released_at") == shown.text_at("published_at")
-    and are_null(shown, withdrawal_fields)
-}
-
-fn is_bad(reply: Reply, field: Str) -> Bool {
-  reply.status() == 400 and reply.text_at("field") == field
-}
-
 test "an upload is released at once, unless it's a trial, which a drive isn't sent" {
   with_server(() => {
     ann = engineer_with_models()
@@ -1194,17 +1032,6 @@ test "whatever its address and body, an upload is published as its body says, or
   })
 }
 
-// Oldest first.
-fn stages_of(engineer: TestClient, model: Str) -> List<Text> {
-  listed = engineer.get("/models/{model}/gain-sets")
-  List.filled_by(listed.int_at("items.size"), i => listed.text_at("items.{i}.stage")).reversed()
-}
-
-fn withdraw(engineer: TestClient, model: Str, version: Int, reason: Str = "rings") -> Reply {
-  body = json.object().put("reason", reason).finish()
-  engineer.post("/models/{model}/gain-sets/{version}/withdraw", body)
-}
-
 test "a withdrawal is for good, and drives go back to the set before it, or to none" {
   with_server(() => {
     (ann, admin) = (engineer_with_sets(), log_in("admin"))
@@ -1231,16 +1058,6 @@ test "a withdrawal is for good, and drives go back to the set before it, or to n
     expect publish_trial(ann, "mx").int_at("version") == 3
     expect are_null(withdraw(ann, "mx", 3), release_fields)
   })
-}
-
-const no_set_for_it: Str = "this drive's model has no gain set that it may be sent"
-
-const no_set_for_its_hold: Str =
-  "this drive is held at a version that's withdrawn or isn't released"
-
-fn is_refused(drive: TestClient, why: Str) -> Bool {
-  reply = drive.get("/gains")
-  reply.status() == 404 and reply.text_at("error") == why
 }
 
 test "a drive that's due nothing isn't told that its model has no sets" {
@@ -1311,20 +1128,6 @@ test "the database lets a version be withdrawn once, and keeps the rest of it" {
 
 // ## Bench drives
 
-fn set_bench(engineer: TestClient, id: Int, bench: Bool) -> Reply {
-  engineer.post("/drives/{id}/bench", json.object().put("bench", bench).finish())
-}
-
-fn is_conflict(reply: Reply, code: Str) -> Bool {
-  reply.status() == 409 and reply.text_at("code") == code
-}
-
-// The version that a drive gets, or none for a 404.
-fn fetch(drive: TestClient) -> Int? {
-  reply = drive.get("/gains")
-  if reply.status() == 404 { none } else { reply.int_at("version") }
-}
-
 test "only a bench drive is due a trial, and is sent it" {
   with_server(() => {
     ann = engineer_with_sets()
@@ -1378,13 +1181,6 @@ test "a late retry doesn't put a drive back on the bench" {
 }
 
 // ## Which drives have what
-
-// The `fetched_version` and `fetched_at` of mx's first drive.
-fn last_fetch(engineer: TestClient) -> (Int?, Moment?) {
-  listed = engineer.get("/models/mx/drives")
-  version = json.decode<Int?>(listed.json_at("items.0.fetched_version"))
-  (version, json.decode<Moment?>(listed.json_at("items.0.fetched_at")))
-}
 
 test "each fetch that gets a set is recorded, and nothing else is" {
   with_server(() => {
@@ -1451,14 +1247,6 @@ test "a set isn't sent unless its fetch is recorded, or recorded unless it can b
   })
 }
 
-fn ids_in(page: Reply) -> List<Int> {
-  List.filled_by(page.int_at("items.size"), i => page.int_at("items.{i}.id"))
-}
-
-fn behind(engineer: TestClient, model: Str = "mx") -> List<Int> {
-  ids_in(engineer.get("/models/{model}/drives?behind=true"))
-}
-
 test "a drive in service is behind if its last set isn't the one that it's due, even if that's none" {
   with_server(() => {
     ann = engineer_with_models()
@@ -1486,16 +1274,6 @@ test "behind is just true or false" {
 }
 
 // ## Releasing
-
-fn release(engineer: TestClient, model: Str, version: Int) -> Reply {
-  engineer.post("/models/{model}/gain-sets/{version}/release", "")
-}
-
-fn new_bench_drive(ann: TestClient, model: Str, serial: Str = "bench") -> TestClient {
-  (id, drive) = new_drive(ann, model, serial)
-  expect set_bench(ann, id, true).status() == 200
-  drive
-}
 
 test "a trial is released once a bench drive has been sent that very set" {
   with_server(() => {
@@ -1763,15 +1541,6 @@ fn pages(engineer: TestClient, path: Str) -> List<Reply> {
 
 // ## Holds
 
-fn hold(engineer: TestClient, id: Int, version: Int?) -> Reply {
-  engineer.post("/drives/{id}/hold", "\{\"version\":{json.encode(version)}}")
-}
-
-// A drive's `held_version`, `due_version` and `fetched_version`. `at` is where it is in a list.
-fn standing(shown: Reply, at: Str = "") -> Text {
-  ["held", "due", "fetched"].map(kind => shown.json_at("{at}{kind}_version")).join(" ")
-}
-
 test "a held drive is sent its version until the hold is lifted, and its twin isn't held" {
   with_server(() => {
     ann = engineer_with_sets()
@@ -1992,58 +1761,10 @@ test "a drive from before there were holds isn't held, and a hold outlasts a res
 
 // ## Requests in line for one drive
 
-// Sends each request once those before it are waiting for the drive's row, and then lets them go.
-fn in_line(id: Int, count: Int, send: concurrent fn(Int) -> Reply) -> List<Reply> {
-  in_line_behind("select id from drive where id = {id} for update", count, send)
-}
-
-// The same, for whatever a statement locks. It's committed once they're all waiting.
-fn in_line_behind(
-  locking: sql.Statement,
-  count: Int,
-  send: concurrent fn(Int) -> Reply,
-) -> List<Reply> {
-  replies = tasks.map_index(count + 1, i => {
-    wait(1s * i)
-    if i > 0 { return some(send(i - 1)) }
-    lock_until_waited_for(locking, count)
-    none
-  })
-
-  replies.filter_map(reply => reply)
-}
-
-fn lock_until_waited_for(locking: sql.Statement, count: Int) {
-  var opened = test_db.of_scene()
-  opened.idle_transaction_timeout = none
-  with db.Pool = db.new_pool(), db.Db = opened {
-    db.transaction_no_retry(tx => {
-      _ = tx.execute_and_count(locking)
-      wait(500ms)
-      for waiting in 1..=count {
-        wait(1s)
-        expect count_waiting() == waiting
-      }
-    })
-  }
-}
-
-fn count_waiting() -> Int {
-  test_db.rows("""
-    select pid from pg_stat_activity where datname = current_database() and wait_event_type = 'Lock'
-    """).size
-}
-
 // Returns the version that the drive fetched, and the reply to the change that was behind it.
 fn after_a_fetch(id: Int, drive: TestClient, change: concurrent fn() -> Reply) -> (Int, Reply) {
   replies = in_line(id, 2, i => if i == 0 { drive.get("/gains") } else { change() })
   (replies[0].int_at("version"), replies[1])
-}
-
-// Whether a reply shows a drive of mx just as the list now does.
-fn is_as_listed(engineer: TestClient, shown: Reply) -> Bool {
-  listed = engineer.get("/models/mx/drives")
-  ids_in(listed).find(shown.int_at("id")) is some(i) and listed.json_at("items.{i}") == shown.body
 }
 
 test "a hold, a bench move and a revocation each show the fetch or the key that they waited for" {
@@ -2168,7 +1889,6 @@ test "whatever is ahead of a change in line, its reply is the drive as the list 
 
 // ## Against a plain model
 
-type ModelName = mx | vx
 type Maker = ann | admin
 
 type Action =

@@ -1,0 +1,8 @@
+// A test file says `with helpers` to run under these.
+import keys { FakeKeys }
+import server/scenarios
+
+with scenarios
+
+// The test database accepts any client, so its password is empty.
+with Keys, KeyChecks = FakeKeys.with_keys([("DATABASE_URL", "".bytes)])
