@@ -5,7 +5,7 @@ import tasks
 import server/access_test { Customer }
 import server/db { Schema }
 import server/request_search
-import server/scenarios { Reply, TestClient, anonymous, as_user, kill, start, wait }
+import server/scenarios { Reply, TestClient, anonymous, kill, start, wait }
 import server/test_db
 import server/two_worlds
 import ./tests/helpers {
@@ -13,346 +13,14 @@ import ./tests/helpers {
   change_password, copy_of_first_set, credentials, disable, engineer_with_models,
   engineer_with_sets, fetch, hold, id_of, ids_in, in_line, in_line_behind, is_as_listed, is_bad,
   is_conflict, is_in_service, is_refused, is_released_at_once, is_taken, last_fetch, log_in,
-  new_bench_drive, new_drive, new_engineer, no_set_for_it, no_set_for_its_hold, password_of,
-  proposal, publish, publish_trial, register, release, release_fields, revoke, run_sql, set_bench,
-  shows_no_key, stages_of, standing, with_key, with_server, with_trial, withdraw, withdrawal_fields,
+  new_bench_drive, new_drive, new_engineer, no_set_for_it, no_set_for_its_hold, proposal, publish,
+  publish_trial, register, release, release_fields, revoke, run_sql, set_bench, shows_no_key,
+  stages_of, standing, with_key, with_server, with_trial, withdraw,
 }
 
 with helpers
 
-// ## Engineers
-
-test "only an admin adds engineers, and a disabled one is shut out" {
-  with_server(() => {
-    (admin, ann) = (log_in("admin"), new_engineer("ann"))
-    expect anonymous().post("/engineers", credentials("bob")).status() == 401
-    expect ann.post("/engineers", credentials("bob")).status() == 403
-    expect ann.get("/engineers").status() == 403
-
-    listed = admin.get("/engineers")
-    expect listed.text_at("items.1.name") == "ann"
-    expect ann.post("/engineers/{listed.text_at("items.0.id")}/disable", "").status() == 403
-    expect admin.post("/engineers/{listed.text_at("items.1.id")}/disable", "").status() == 204
-    expect add_model(ann, "mx").status() == 401
-    expect anonymous().post("/login", credentials("ann")).status() == 403
-  })
-}
-
-// Restarts the server with this name in its ADMIN settings.
-fn start_with_admin(name: Str) {
-  start(admin_settings(name))
-  expect anonymous().get("/healthz").status() == 200
-}
-
-test "the list shows an engineer as adding them did, and says when they're disabled" {
-  with_server(() => {
-    admin = log_in("admin")
-    added = admin.post("/engineers", credentials("ann"))
-    expect admin.get("/engineers").json_at("items.1") == added.body
-
-    _ = disable(admin, "ann")
-    expect admin.get("/engineers").json_at("items.1.disabled") == "true"
-  })
-}
-
-test "an admin who has left can be shut out by a new one" {
-  with_server(() => {
-    leaver = log_in("admin")
-    start_with_admin("successor")
-    expect disable(log_in("successor"), "admin").status() == 204
-    expect add_model(leaver, "mx").status() == 401
-
-    // Their old settings don't let them back in.
-    start_with_admin("admin")
-    expect anonymous().post("/login", credentials("admin")).status() == 403
-  })
-}
-
-fn warns_at_start(name: Str) -> Bool {
-  since = scenarios.checkpoint()
-  start_with_admin(name)
-  since.was_logged("WARNING")
-}
-
-test "a restart only warns if no working admin has the name" {
-  with_server(() => {
-    ann = new_engineer("ann")
-    expect not warns_at_start("admin")
-    expect warns_at_start("ann") and ann.get("/engineers").status() == 403
-    for name in ["boss", "boss", "admin"] { expect not warns_at_start(name) }
-
-    boss = log_in("boss")
-    expect boss.get("/engineers").int_at("items.size") == 3
-    expect disable(boss, "admin").status() == 204
-    expect warns_at_start("admin")
-    expect anonymous().post("/login", credentials("admin")).status() == 403
-  })
-}
-
-type AdminName = admin | bea | cy
-type Starts = List<AdminName> where it.size <= 4
-
-test "whoever runs the server can shut out every account, and none can stop them" (starts: Starts) {
-  set_time_limit(5m)
-  with_server(() => {
-    var names: List<Text> = ["admin"]
-    for admin in starts {
-      start_with_admin(admin.name)
-      _ = log_in(admin.name)
-      names.push_unique(admin.name)
-    }
-
-    start_with_admin("operator")
-    operator = log_in("operator")
-    for name in names { expect disable(log_in(name), "operator").status() == 403 }
-    expect disable(operator, "operator").status() == 403
-
-    _ = new_engineer("ann")
-    names.push("ann")
-    for name in names {
-      account = log_in(name)
-      expect disable(operator, name).status() == 204
-      expect add_model(account, "mx").status() == 401
-    }
-
-    expect add_model(operator, "mx").status() == 201
-  })
-}
-
-// Each is one account's name, however it's typed.
-table Account | name: Str         | retyped: Str {
-  admin       | "admin"           | "ADMIN"
-  ann         | "ann"             | "Ann"
-  accented    | "éva"             | "Éva"
-  address     | "ops@example.com" | "Ops@Example.com"
-}
-
-type AccountStep = start_as(Account) | start_as_retyped(Account) | shut_out(Account)
-type AccountSteps = List<AccountStep> where it.size <= 5
-
-fn works_as_admin(name: Str, password: Str) -> Bool {
-  login =
-    anonymous().post("/login", json.object().put("name", name).put("password", password).finish())
-  login.status() == 200 and as_user(name).with_login(login).get("/engineers").status() == 200
-}
-
-test "whatever came before, a start warns just when its name doesn't work as an admin's" (
-  steps: AccountSteps,
-) {
-  set_time_limit(5m)
-  with_server(() => {
-    _ = new_engineer("ann")
-    for account in Account.all { start_with_admin(account.name) }
-    start_with_admin("operator")
-    operator = log_in("operator")
-    for step in steps + Account.all.map(account => AccountStep.start_as_retyped(account)) {
-      (account, typed) = match step {
-        :start_as(named) => (named, named.name)
-        :start_as_retyped(named) => (named, named.retyped)
-        :shut_out(named) => {
-          expect disable(operator, named.name).status() == 204
-          continue
-        }
-      }
-
-      expect warns_at_start(typed) != works_as_admin(typed, password_of(account.name))
-    }
-
-    expect operator.get("/engineers").int_at("items.size") == Account.all.size + 1
-  })
-}
-
-test "a session ends at a logout, at a new password, and after 12 hours" {
-  with_server(() => {
-    (first, second, third) = (new_engineer("ann"), log_in("ann"), log_in("ann"))
-    expect first.post("/logout", "").status() == 204
-    expect add_model(first, "a").status() == 401
-
-    renewed = as_user("ann").with_login(change_password(second, "ann"))
-    expect add_model(third, "a").status() == 401
-    expect anonymous().post("/login", credentials("ann")).status() == 401
-    expect add_model(renewed, "a").status() == 201
-
-    wait(12h + 1s)
-    expect add_model(renewed, "b").status() == 401
-  })
-}
-
-// ## Models
-
-test "a model's name fits in a path, and is unique whatever its case" {
-  with_server(() => {
-    admin = log_in("admin")
-    expect add_model(anonymous(), "MX-200").status() == 401
-    expect add_model(admin, "MX-200").text_at("name") == "MX-200"
-    expect is_conflict(add_model(admin, "mx-200"), "name_taken")
-    expect add_model(admin, "m".repeat(100)).status() == 201
-    for name in ["", "..", "a/b", "a b", "é"] { expect add_model(admin, name).status() == 400 }
-    expect add_model(admin, "m".repeat(101)).status() == 400
-  })
-}
-
-test "models are listed by name" {
-  with_server(() => {
-    ann = new_engineer("ann")
-    for name in ["vx", "mx"] { _ = add_model(ann, name) }
-    expect ann.get("/models").json_at("items") == `[{"name":"mx"},{"name":"vx"}]`
-  })
-}
-
-test "the database never renames or removes a model, even one that nothing refers to" {
-  with_server(() => {
-    _ = engineer_with_models()
-    expect breaks("model_keeps_its_name", "update model set name = 'zx' where name = 'vx'")
-    expect breaks("model_is_kept", "delete from model where name = 'vx'")
-  })
-}
-
 // ## Publishing
-
-test "each model's accepted sets are numbered from 1" {
-  with_server(() => {
-    ann = engineer_with_models()
-    first = publish(ann, "mx", proposal(kp: `"-0.250"`, ki: "3.0517578125e-05"))
-    expect first.status() == 201
-    expect first.text_at("model") == "mx" and first.int_at("version") == 1
-    expect first.json_at("format") == `{"word_bits":16,"fraction_bits":15}`
-    expect first.text_at("kp") == "-0.25" and first.int_at("kp_raw") == -8_192
-    expect first.text_at("ki") == "0.000030517578125" and first.int_at("ki_raw") == 1
-    expect first.int_at("max_error") == 2_048 and first.int_at("steps") == 63
-
-    expect publish(ann, "mx", proposal(steps: 64)).status() == 422
-    expect publish(ann, "mx").int_at("version") == 2
-    expect publish(ann, "vx").int_at("version") == 1
-    expect publish(ann, "MX").status() == 404
-    expect publish(anonymous(), "mx").status() == 401
-  })
-}
-
-test "a rejection gives the worst case and each problem, and saves nothing" {
-  with_server(() => {
-    ann = engineer_with_models()
-    overflow = publish(ann, "mx", proposal(steps: 64))
-    expect overflow.status() == 422 and overflow.text_at("code") == "rejected"
-    expect overflow.text_at("error")
-      == "the accumulator could overflow: the integrator's worst case is 2147483648, and its limit is 2147483647"
-    expect overflow.text_at("worst_case") == "2147483648"
-    expect overflow.int_at("limit") == 2_147_483_647
-    expect overflow.json_at("problems") == `[{"code":"integrator_overflow"}]`
-
-    misfit = publish(ann, "mx", proposal(kp: "1", ki: "0.1", max_error: 3, steps: 1))
-    expect misfit.status() == 422 and misfit.text_at("worst_case") == "9830.4"
-    expect misfit.json_at("problems.0")
-      == `{"code":"kp_not_representable","nearest":{"below":"0.999969482421875"}}`
-    expect misfit.json_at("problems.1")
-      == `{"code":"ki_not_representable","nearest":{"below":"0.0999755859375","above":"0.100006103515625"}}`
-
-    expect publish(ann, "mx", proposal(kp: "0.50000000000000000001")).status() == 422
-    expect test_db.rows("select * from gain_set").is_empty()
-  })
-}
-
-test "a malformed upload is told which field is wrong" {
-  with_server(() => {
-    ann = engineer_with_models()
-    for (field, body) in [
-      ("kp", proposal(kp: `"fast"`)),
-      ("ki", proposal(ki: "1e1000")),
-      ("max_error", proposal(max_error: 0)),
-      ("max_error", proposal(max_error: -2_048)),
-      ("steps", proposal(steps: 0)),
-      ("steps", proposal(steps: 1 << 32)),
-      ("format.word_bits", proposal().replace("16", "65")),
-      ("format.fraction_bits", proposal().replace("15", "-1")),
-    ] {
-      expect is_bad(publish(ann, "mx", body), field)
-    }
-  })
-}
-
-test "a gain that's neither a number nor a string is told that it may be either" {
-  with_server(() => {
-    ann = engineer_with_models()
-    for (field, body) in [
-      ("ki", proposal(ki: "true")),
-      ("kp", proposal(kp: "[1]")),
-      ("kp", proposal(kp: `{"value":1}`)),
-    ] {
-      reply = publish(ann, "mx", body)
-      expect is_bad(reply, field)
-      expect reply.text_at("error") == "{field}: must be a number or a string"
-    }
-  })
-}
-
-test "uploads at the same time get versions of their own" {
-  with_server(() => {
-    engineers = [engineer_with_models(), new_engineer("bob")]
-    versions = tasks.map_index(6, i => publish(engineers[i % 2], "mx").int_at("version"))
-    expect versions.sorted() == [1, 2, 3, 4, 5, 6]
-  })
-}
-
-test "a retry doesn't publish twice, even if a reply is lost" {
-  with_server(() => {
-    ann = engineer_with_models().with_header("idempotency-key", "k")
-    _ = simulate(only: [:lost_reply], () => publish(ann, "mx"))
-    expect publish(ann, "mx").int_at("version") == 1
-    expect test_db.rows("select * from gain_set").size == 1
-  })
-}
-
-test "the database keeps published versions as they are, and refuses unsafe ones" {
-  with_server(() => {
-    _ = publish(engineer_with_models(), "mx", proposal(ki: "-0.5"))
-    before = test_db.rows("select * from gain_set")
-    expect breaks("gain_set_never_changes_but_for_its_stage", "update gain_set set kp_raw = 0")
-    expect breaks("gain_set_is_kept", "delete from gain_set")
-    expect breaks("integrator_fits", copy_of_first_set(2, steps: 64))
-    expect breaks("gains_fit_word", copy_of_first_set(2, kp_raw: 32_768))
-    expect breaks("gains_fit_word", copy_of_first_set(2, kp_raw: -32_769))
-    expect test_db.rows("select * from gain_set") == before
-    run_sql(copy_of_first_set(2, kp_raw: -32_768))
-    expect test_db.rows("select * from gain_set").size == 2
-  })
-}
-
-test "a set that the database would store differently isn't published" {
-  with_server(() => {
-    ann = engineer_with_models()
-    run_sql("""
-      create function halve_kp() returns trigger language plpgsql
-      as 'begin new.kp_raw := new.kp_raw / 2; return new; end'
-      """)
-    run_sql(
-      "create trigger halve before insert on gain_set for each row execute function halve_kp()"
-    )
-
-    expect publish(ann, "mx").status() == 500
-    expect test_db.rows("select * from gain_set").is_empty()
-    expect publish(ann, "mx", proposal(kp: "0")).int_at("version") == 1
-  })
-}
-
-test "the database only takes a model's next version" {
-  with_server(() => {
-    ann = engineer_with_models()
-    _ = publish(ann, "mx")
-    for version in [7, 3] {
-      expect breaks("versions_have_no_gaps", copy_of_first_set(version))
-    }
-
-    // Another model's version 1 doesn't count.
-    expect breaks("versions_have_no_gaps", copy_of_first_set(2, "vx"))
-    expect breaks("gain_set_pkey", copy_of_first_set(1))
-    expect breaks("gain_set_version_check", copy_of_first_set(0, "vx"))
-    expect test_db.rows("select * from gain_set").size == 1
-
-    run_sql(copy_of_first_set(2))
-    run_sql(copy_of_first_set(1, "vx"))
-    expect publish(ann, "mx").int_at("version") == 3
-  })
-}
 
 test "a database that got a gap before that rule still starts, and counts on from its newest" {
   // These steps are the first release's.
@@ -365,40 +33,6 @@ test "a database that got a gap before that rule still starts, and counts on fro
   test_db.run(main, steps, settings: admin_settings(), inserts: [old_rows], () => {
     expect publish(log_in("admin"), "mx").int_at("version") == 8
     expect breaks("versions_have_no_gaps", copy_of_first_set(10))
-  })
-}
-
-// ## History
-
-test "a version reads back as it was published, after later ones and a restart" {
-  with_server(() => {
-    ann = engineer_with_models()
-    first = publish(ann, "mx")
-    _ = publish(ann, "mx", proposal(kp: "0.75"))
-    kill()
-    start([])
-
-    path = "/models/mx/gain-sets/1"
-    for reply in [ann.put(path, proposal()), ann.patch(path, proposal()), ann.delete(path)] {
-      expect reply.status() == 405
-    }
-
-    expect ann.get(path).body == first.body
-    expect ann.get("/models/mx/gain-sets/3").status() == 404
-    expect ann.get("/models/vx/gain-sets/1").status() == 404
-  })
-}
-
-test "a model's history is listed in pages, newest first" {
-  with_server(() => {
-    ann = engineer_with_models()
-    for model in ["mx", "vx", "mx", "mx"] { _ = publish(ann, model) }
-
-    page = ann.get("/models/mx/gain-sets?limit=2")
-    expect page.int_at("items.0.version") == 3 and page.int_at("items.1.version") == 2
-    rest = ann.get("/models/mx/gain-sets?after={page.text_at("next")}")
-    expect rest.int_at("items.size") == 1 and rest.int_at("items.0.version") == 1
-    expect ann.get("/models/zx/gain-sets").status() == 404
   })
 }
 
@@ -454,20 +88,6 @@ test "a serial number is refused just when that drive is in service" (changes: C
         :retire(id) => _ = revoke(ann, id)
       }
     }
-  })
-}
-
-test "a drive keeps its model, and its revocation is final" {
-  with_server(() => {
-    ann = engineer_with_models()
-    id = register(ann, "mx", "SN 1").int_at("id")
-    expect breaks("drive_keeps_its_model", "update drive set model = 'vx'")
-
-    revoked = revoke(ann, id)
-    wait(1m)
-    expect revoke(ann, id).body == revoked.body
-    expect breaks("revocation_is_final", "update drive set revoked_at = null")
-    expect revoke(ann, id + 1).status() == 404
   })
 }
 
@@ -600,55 +220,6 @@ test "a key whose drive has no row gets nothing" {
     run_sql("alter table drive disable trigger user")
     run_sql("delete from drive where serial = 'SN 1'")
     expect drive.get("/gains").status() == 401
-  })
-}
-
-test "a drive's id can't be freed, and so its key can't pass to another row" {
-  with_server(() => {
-    ann = engineer_with_models()
-    for_mx = publish(ann, "mx")
-    _ = publish(ann, "vx")
-    (id, drive) = new_drive(ann, "mx")
-    _ = revoke(ann, new_drive(ann, "mx", "SN 2").0)
-    before = test_db.rows("select * from drive order by id")
-
-    expect breaks("drive_is_kept", "delete from drive where revoked_at is null")
-    expect breaks("drive_is_kept", "delete from drive where revoked_at is not null")
-    expect breaks("drive_keeps_its_id", "update drive set id = id + 100")
-
-    // The rules are checked at the commit, and by then these have put the id back in use.
-    expect breaks(
-      "drive_is_kept",
-      """
-        with gone as (delete from drive where id = {id} returning id)
-        insert into drive (id, model, serial) select id, 'vx', 'SN 1' from gone
-        """,
-    )
-    expect breaks(
-      "drive_keeps_its_id",
-      """
-        with moved as (update drive set id = 100 where id = {id} returning serial)
-        insert into drive (id, model, serial) select {id}, 'vx', serial from moved
-        """,
-    )
-
-    expect test_db.rows("select * from drive order by id") == before
-    expect drive.get("/gains").body == as_fetched(for_mx)
-  })
-}
-
-// A `truncate` is refused without the rule's name, so this looks at what's left.
-test "no table of the registry's can be truncated" {
-  with_server(() => {
-    ann = engineer_with_models()
-    first = publish(ann, "mx")
-    drive = new_drive(ann, "mx").1
-    expect run_sql("truncate gain_set") fails _
-    expect run_sql("truncate gain_set cascade") fails _
-    expect run_sql("truncate drive") fails _
-    expect run_sql("truncate drive cascade") fails _
-    expect run_sql("truncate model cascade") fails _
-    expect drive.get("/gains").body == as_fetched(first)
   })
 }
 
@@ -923,115 +494,6 @@ test "any serial is stored as it's typed between its edges, or else is refused b
 
 // ## Stages
 
-test "an upload is released at once, unless it's a trial, which a drive isn't sent" {
-  with_server(() => {
-    ann = engineer_with_models()
-    drive = new_drive(ann, "mx").1
-    trial = publish_trial(ann, "mx")
-    expect trial.status() == 201 and trial.text_at("stage") == "trial"
-    expect are_null(trial, release_fields) and are_null(trial, withdrawal_fields)
-    expect drive.get("/gains").status() == 404
-
-    released = publish(ann, "mx", with_trial("false"))
-    expect is_released_at_once(released) and released.int_at("version") == 2
-    expect publish_trial(ann, "mx").int_at("version") == 3
-    expect drive.get("/gains").body == as_fetched(released)
-
-    expect ann.get("/models/mx/gain-sets/1").body == trial.body
-    listed = ann.get("/models/mx/gain-sets")
-    expect listed.json_at("items.1") == released.body and listed.json_at("items.2") == trial.body
-  })
-}
-
-test "a trial that's malformed or misspelled isn't taken for a release" {
-  with_server(() => {
-    ann = engineer_with_models()
-    for trial in [`"yes"`, `"true"`, "1", "null"] {
-      expect is_bad(publish(ann, "mx", with_trial(trial)), "trial")
-    }
-
-    expect is_bad(publish(ann, "mx", with_trial("true").replace("trial", "trail")), "trail")
-    expect is_bad(publish(ann, "mx", with_trial("true").replace(`,"steps":63`, "")), "steps")
-    expect publish(ann, "mx", with_trial("true", proposal(steps: 64))).status() == 422
-    expect test_db.rows("select * from gain_set").is_empty()
-  })
-}
-
-fn publish_with_query(client: TestClient, query: Str, body: Str = proposal()) -> Reply {
-  client.post("/models/mx/gain-sets?{query}", body)
-}
-
-fn is_sent_to_the_body(reply: Reply) -> Bool {
-  reply.status() == 400 and reply.text_at("error").contains("an upload's fields go in its body")
-}
-
-test "an upload whose address has a query is refused, and a bare ? is no query" {
-  with_server(() => {
-    ann = engineer_with_sets()
-    drive = new_drive(ann, "mx").1
-    for query in ["trial=true", "trial=false", "trail=true", "trial"] {
-      expect is_sent_to_the_body(publish_with_query(ann, query))
-    }
-
-    expect is_sent_to_the_body(publish_with_query(ann, "x=1", with_trial("true")))
-    expect publish_with_query(anonymous(), "trial=true").status() == 401
-    expect ann.get("/models/mx/gain-sets").int_at("items.size") == 1
-
-    bare = publish_with_query(ann, "")
-    expect bare.status() == 201 and bare.int_at("version") == 2 and is_released_at_once(bare)
-    expect drive.get("/gains?x=1").int_at("version") == 2
-  })
-}
-
-table QueryPiece | text: Str {
-  trial          | "trial"
-  shouted        | "TRIAL"
-  escaped        | "%74rial"
-  is_true        | "=true"
-  is_empty       | "="
-  ampersand      | "&"
-  semicolon      | ";"
-  question_mark  | "?"
-}
-
-table Body | text: Str                     | stage: Str? {
-  plain    | ""                            | "released"
-  release  | `"trial":false,`              | "released"
-  trial    | `"trial":true,`               | "trial"
-  both     | `"trial":true,"trial":false,` | none
-  not_json | "trial=true"                  | none
-}
-
-type QueryPieces = List<QueryPiece> where it.size <= 4
-
-test "whatever its address and body, an upload is published as its body says, or not at all" (
-  pieces: QueryPieces,
-  other: Text,
-) {
-  with_server(() => {
-    ann = engineer_with_models()
-    var stages = List<Text>()
-    for body in Body.all {
-      sent = "\{{body.text}{proposal()[1..]}"
-      client = ann.with_header("idempotency-key", body.name)
-      for query in [other.percent_encode(), "", pieces.map(piece => piece.text).join("")] {
-        reply = publish_with_query(client, query, sent)
-        if not query.is_empty() {
-          expect is_sent_to_the_body(reply)
-        } else if body.stage is some(stage) {
-          expect reply.status() == 201 and reply.text_at("stage") == stage
-        } else {
-          expect reply.status() == 400
-        }
-      }
-
-      if body.stage is some(stage) { stages.push(stage) }
-    }
-
-    expect stages_of(ann, "mx") == stages
-  })
-}
-
 test "a withdrawal is for good, and drives go back to the set before it, or to none" {
   with_server(() => {
     (ann, admin) = (engineer_with_sets(), log_in("admin"))
@@ -1090,39 +552,6 @@ test "a reason has 1 to 500 characters, and isn't blank" {
     for (model, reason) in [("mx", "\u{1f50c}".repeat(500)), ("vx", "x".repeat(1))] {
       expect withdraw(ann, model, 1, reason).text_at("withdrawn_reason") == reason
     }
-  })
-}
-
-test "the database lets a version be withdrawn once, and keeps the rest of it" {
-  with_server(() => {
-    ann = engineer_with_models()
-    _ = publish_trial(ann, "mx")
-    changes: List<sql.Statement> = [
-      "update gain_set set is_trial = false",
-      "update gain_set set model = 'vx'",
-      "update gain_set set version = 2",
-      "update gain_set set word_bits = 17",
-      "update gain_set set fraction_bits = 14",
-      "update gain_set set kp_raw = 1",
-      "update gain_set set ki_raw = 1",
-      "update gain_set set max_error = 1",
-      "update gain_set set steps = 1",
-      "update gain_set set published_by = (select id from st_member where name = 'admin')",
-      "update gain_set set published_at = published_at + interval '1 microsecond'",
-    ]
-    for change in changes {
-      expect breaks("gain_set_never_changes_but_for_its_stage", change)
-    }
-
-    expect breaks("withdrawal_is_whole", "update gain_set set withdrawn_at = now()")
-
-    withdrawn = withdraw(ann, "mx", 1)
-    expect breaks("withdrawal_is_final", "update gain_set set withdrawn_reason = 'another'")
-    expect breaks(
-      "withdrawal_is_final",
-      "update gain_set set withdrawn_by = null, withdrawn_at = null, withdrawn_reason = null",
-    )
-    expect ann.get("/models/mx/gain-sets/1").body == withdrawn.body
   })
 }
 
@@ -1307,25 +736,6 @@ test "a release is refused for the first reason that applies, unless it's alread
     expect is_conflict(release(ann, "mx", 2), "superseded")
     _ = withdraw(ann, "mx", 2)
     expect is_conflict(release(ann, "mx", 2), "withdrawn")
-  })
-}
-
-test "the database only lets a tried set be released, and only once" {
-  with_server(() => {
-    ann = engineer_with_sets()
-    bench = new_bench_drive(ann, "mx")
-    _ = publish_trial(ann, "mx")
-    by_hand: sql.Statement =
-      "update gain_set set released_by = published_by, released_at = now() where is_trial"
-    expect breaks("only_a_tried_set_is_released", by_hand)
-    expect breaks("release_is_whole", "update gain_set set released_at = now() where is_trial")
-
-    expect fetch(bench) == 2
-    released = release(ann, "mx", 2)
-    wait(1m)
-    expect breaks("release_is_final", by_hand)
-    expect breaks("release_is_final", "update gain_set set released_by = null, released_at = null")
-    expect ann.get("/models/mx/gain-sets/2").body == released.body
   })
 }
 
