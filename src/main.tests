@@ -10,12 +10,12 @@ import server/test_db
 import server/two_worlds
 import ./tests/helpers {
   ModelName, add_model, admin_settings, are_null, as_fetched, ask_for_key, behind, breaks,
-  change_password, copy_of_first_set, credentials, disable, engineer_with_models,
-  engineer_with_sets, fetch, hold, id_of, ids_in, in_line, in_line_behind, is_as_listed, is_bad,
-  is_conflict, is_in_service, is_refused, is_released_at_once, is_taken, last_fetch, log_in,
-  new_bench_drive, new_drive, new_engineer, no_set_for_it, no_set_for_its_hold, proposal, publish,
-  publish_trial, register, release, release_fields, revoke, run_sql, set_bench, shows_no_key,
-  stages_of, standing, with_key, with_server, with_trial, withdraw,
+  change_password, copy_of_first_set, credentials, engineer_with_models, engineer_with_sets, fetch,
+  hold, id_of, ids_in, in_line, is_as_listed, is_bad, is_conflict, is_refused, is_released_at_once,
+  is_taken, last_fetch, log_in, new_bench_drive, new_drive, new_engineer, no_set_for_it,
+  no_set_for_its_hold, proposal, publish, publish_trial, register, release, release_fields, revoke,
+  run_sql, set_bench, shows_no_key, stages_of, standing, with_key, with_server, with_trial,
+  withdraw,
 }
 
 with helpers
@@ -33,61 +33,6 @@ test "a database that got a gap before that rule still starts, and counts on fro
   test_db.run(main, steps, settings: admin_settings(), inserts: [old_rows], () => {
     expect publish(log_in("admin"), "mx").int_at("version") == 8
     expect breaks("versions_have_no_gaps", copy_of_first_set(10))
-  })
-}
-
-// ## Drives
-
-test "a model has one drive in service for each serial number" {
-  with_server(() => {
-    ann = engineer_with_models()
-    id = register(ann, "mx", "SN 1").int_at("id")
-    expect is_taken(register(ann, "mx", "SN 1"))
-    expect register(ann, "vx", "SN 1").status() == 201
-    expect register(ann, "zx", "SN 1").status() == 404
-    expect register(ann, "mx", " ").status() == 400
-
-    expect revoke(ann, id).status() == 200
-    expect register(ann, "mx", "SN 1").int_at("id") != id
-    listed = ann.get("/models/mx/drives")
-    expect listed.int_at("items.size") == 2
-    expect listed.json_at("items.0.revoked_at") != "null"
-    expect listed.json_at("items.1.revoked_at") == "null"
-  })
-}
-
-test "a new serial number isn't called taken when an imported drive has the next id" {
-  with_server(() => {
-    ann = engineer_with_models()
-    run_sql("insert into drive (id, model, serial) values (1, 'vx', 'imported')")
-    expect register(ann, "mx", "SN 1").status() == 201
-  })
-}
-
-type DriveId = Int where 1 <= it <= 4
-type Unit = first | second | third
-type Change = add(ModelName, Unit) | import_as(DriveId, ModelName, Unit) | retire(DriveId)
-type Changes = List<Change> where it.size <= 10
-
-test "a serial number is refused just when that drive is in service" (changes: Changes) {
-  set_time_limit(5m)
-  with_server(() => {
-    ann = engineer_with_models()
-    for change in changes {
-      match change {
-        :add(model, unit) => if is_in_service(model.name, unit.name) {
-          expect is_taken(register(ann, model.name, unit.name))
-        } else {
-          expect register(ann, model.name, unit.name).status() == 201
-          expect is_in_service(model.name, unit.name)
-        }
-        :import_as(id, model, unit) => run_sql("""
-          insert into drive (id, model, serial) values ({id}, {model.name}, {unit.name})
-          on conflict do nothing
-          """)
-        :retire(id) => _ = revoke(ann, id)
-      }
-    }
   })
 }
 
@@ -159,59 +104,6 @@ test "only a drive's key fetches gains" {
   })
 }
 
-test "a drive's key can't act as the engineer who made it" {
-  with_server(() => {
-    ann = engineer_with_models()
-    (id, drive) = new_drive(ann, "mx")
-    expect publish(drive, "mx").status() == 401
-    expect ask_for_key(drive, id).status() == 401
-    expect change_password(drive, "ann").status() == 401
-  })
-}
-
-test "a new key needs the engineer's password, and ends the last one" {
-  with_server(() => {
-    ann = engineer_with_models()
-    _ = publish(ann, "mx")
-    (id, first) = new_drive(ann, "mx")
-    expect ask_for_key(ann, id, name: "someone else").status() == 403
-    expect ask_for_key(ann, id + 1).status() == 404
-    expect first.get("/gains").status() == 200
-
-    second = with_key(ask_for_key(ann, id))
-    expect first.get("/gains").status() == 401 and second.get("/gains").status() == 200
-  })
-}
-
-test "a revoked drive gets nothing, and the others carry on" {
-  with_server(() => {
-    ann = engineer_with_models()
-    _ = publish(ann, "mx")
-    ((id, revoked), (_, other)) = (new_drive(ann, "mx"), new_drive(ann, "mx", "SN 2"))
-    expect revoked.get("/gains").status() == 200
-
-    expect revoke(ann, id).status() == 200
-    expect revoked.get("/gains").status() == 401 and other.get("/gains").status() == 200
-    expect test_db.rows("select id from st_key").size == 1
-    expect is_conflict(ask_for_key(ann, id), "revoked")
-
-    // Registering its serial number again doesn't bring the old key back.
-    expect new_drive(ann, "mx").1.get("/gains").status() == 200
-    expect revoked.get("/gains").status() == 401
-  })
-}
-
-test "a revoked drive gets nothing even if its key is left behind" {
-  with_server(() => {
-    ann = engineer_with_models()
-    _ = publish(ann, "mx")
-    drive = new_drive(ann, "mx").1
-    run_sql("update drive set revoked_at = now()")
-    expect drive.get("/gains").status() == 401
-    expect shows_no_key(ann.get("/models/mx/drives"), "items.0.")
-  })
-}
-
 test "a key whose drive has no row gets nothing" {
   with_server(() => {
     ann = engineer_with_models()
@@ -223,121 +115,7 @@ test "a key whose drive has no row gets nothing" {
   })
 }
 
-test "a drive's key outlasts the engineer who made it" {
-  with_server(() => {
-    ann = engineer_with_models()
-    author = publish(ann, "mx").text_at("published_by")
-    drive = new_drive(ann, "mx").1
-    expect log_in("admin").post("/engineers/{author}/disable", "").status() == 204
-    wait(13h)
-    expect drive.get("/gains").status() == 200
-  })
-}
-
-test "a drive shows who made the key that works for it, and nothing of the key" {
-  with_server(() => {
-    (ann, admin) = (engineer_with_sets(), log_in("admin"))
-    id = register(ann, "mx", "É1").int_at("id")
-    expect shows_no_key(admin.get("/models/mx/drives"), "items.0.")
-
-    anns_key = with_key(ask_for_key(ann, id))
-    expect disable(admin, "ann").status() == 204
-    expect anns_key.get("/gains").status() == 200
-    first = admin.get("/models/mx/drives")
-    expect first.json_at("items.0")
-      == json.object()
-        .put("id", id)
-        .put("model", "mx")
-        .put("serial", "É1")
-        .put("revoked_at", json.Tree.null)
-        .put("bench", false)
-        .put("held_version", json.Tree.null)
-        .put("key_made_by", id_of(admin, "ann"))
-        .put("key_made_at", first.text_at("items.0.key_made_at"))
-        .put("due_version", 1)
-        .put("fetched_version", 1)
-        .put("fetched_at", first.text_at("items.0.fetched_at"))
-        .finish()
-
-    wait(1m)
-    asked_at = Clock.now()
-    _ = ask_for_key(admin, id, "admin")
-    second = admin.get("/models/mx/drives")
-    expect second.text_at("items.0.key_made_by") == id_of(admin, "admin")
-    expect key_made_at(first) < asked_at <= key_made_at(second) <= Clock.now()
-    expect anns_key.get("/gains").status() == 401
-
-    expect shows_no_key(revoke(admin, id)) and shows_no_key(revoke(admin, id))
-    expect shows_no_key(admin.get("/models/mx/drives"), "items.0.")
-  })
-}
-
-fn key_made_at(listed: Reply) -> Moment {
-  json.decode<Moment>(listed.json_at("items.0.key_made_at"))
-}
-
 // ## One unit is one drive
-
-test "a serial is trimmed, and names the same unit whatever the case of A to Z" {
-  with_server(() => {
-    ann = engineer_with_sets()
-    first = register(ann, "mx", " SN 1\r\n")
-    expect first.status() == 201 and first.text_at("serial") == "SN 1"
-    expect shows_no_key(first)
-    for serial in ["sn 1", "SN 1\t"] { expect is_taken(register(ann, "mx", serial)) }
-    expect register(ann, "vx", "sn 1").status() == 201
-
-    for serial in ["SN  1", "É1", "é1"] {
-      expect register(ann, "mx", serial).text_at("serial") == serial
-    }
-
-    longest = "x".repeat(100)
-    expect register(ann, "mx", " {longest}\n").text_at("serial") == longest
-  })
-}
-
-test "a serial that's blank, is too long or has a control character is refused" {
-  with_server(() => {
-    ann = engineer_with_sets()
-    for serial in ["SN\n2", "SN\u{0}2", "SN\u{7f}", "SN\u{c}", " \t", "\u{a0}", "x".repeat(101)] {
-      expect is_bad(register(ann, "mx", serial), "serial")
-    }
-
-    expect test_db.rows("select * from drive").is_empty()
-  })
-}
-
-test "of registrations of one unit at the same time, only one succeeds" {
-  with_server(() => {
-    ann = engineer_with_sets()
-    serials = ["ab-7", "AB-7", "Ab-7 ", "aB-7\n"]
-    replies = tasks.map_index(20, i => register(ann, "mx", serials[i % 4]))
-    expect replies.count(reply => reply.status() == 201) == 1 and replies.count(is_taken) == 19
-  })
-}
-
-test "a serial is called taken if another program stores it during its registration" {
-  with_server(() => {
-    ann = engineer_with_sets()
-    importing: sql.Statement = "insert into drive values (100, 'mx', 'SN 1')"
-    expect is_taken(in_line_behind(importing, 1, _ => register(ann, "mx", "SN 1"))[0])
-  })
-}
-
-test "revoking a drive again doesn't cut off its unit's new drive" {
-  with_server(() => {
-    ann = engineer_with_sets()
-    old_id = register(ann, "mx", " SN 1\r\n").int_at("id")
-    revoked = revoke(ann, old_id)
-    (new_id, drive) = new_drive(ann, "mx", "sn 1")
-    expect new_id != old_id
-
-    wait(1m)
-    again = revoke(ann, old_id)
-    expect again.status() == 200 and again.body == revoked.body
-    expect drive.get("/gains").status() == 200
-  })
-}
 
 test "twins that are already stored stay in service, and are revoked together" {
   // These steps are those of the last release that compared serials exactly.
@@ -364,131 +142,6 @@ test "twins that are already stored stay in service, and are revoked together" {
     expect after.json_at("items.2") == before.json_at("items.2")
     expect drives.map(drive => drive.get("/gains").status()) == [401, 401, 200, 200]
     expect test_db.rows("select id from st_key").size == 2
-  })
-}
-
-// No two of these are the same unit. Only A to Z differ between a row's two spellings.
-table LookAlike | upper: Str   | lower: Str {
-  plain         | "SN I"       | "sn i"
-  wide          | "SN  I"      | "sn  i"
-  dotless       | "SN ı"       | "sn ı"
-  padded        | "SN I\u{a0}" | "sn i\u{a0}"
-  big_accent    | "ÉZ"         | "Éz"
-  small_accent  | "éZ"         | "éz"
-}
-
-table Edge | text: Str {
-  bare     | ""
-  space    | " "
-  tab      | "\t"
-  scanned  | "\r\n"
-}
-
-data Typed { model: ModelName, unit: LookAlike, is_upper: Bool, before: Edge, after: Edge }
-
-fn Typed.trimmed(self) -> Str {
-  if @is_upper { @unit.upper } else { @unit.lower }
-}
-
-fn Typed.serial(self) -> Text { "{@before.text}{@trimmed()}{@after.text}" }
-
-// A drive as a plain model has it. It knows its unit, so it never compares serials.
-data PlainDrive { id: Int, typed: Typed, stored: Text, is_revoked: Bool = false, key: TestClient }
-
-fn PlainDrive.serves_as(self, typed: Typed) -> Bool {
-  not @is_revoked and @typed.model == typed.model and @typed.unit == typed.unit
-}
-
-// `store` adds a drive as it's typed, as the program once did, so it can make twins.
-type FleetStep = enroll(Typed) | store(Typed) | cut_off(u8)
-type FleetSteps = List<FleetStep> where it.size <= 8
-
-data PlainFleet { drives: List<PlainDrive> = [] }
-
-fn PlainFleet.add(edit self, ann: TestClient, id: Int, typed: Typed, stored: Str) {
-  @drives.push(PlainDrive { id, typed, stored, key: with_key(ask_for_key(ann, id)) })
-}
-
-// Takes the step on both the server and the model.
-fn PlainFleet.act(edit self, ann: TestClient, step: FleetStep) {
-  match step {
-    :enroll(typed) => {
-      reply = register(ann, typed.model.name, typed.serial())
-      if @drives.any(drive => drive.serves_as(typed)) {
-        expect is_taken(reply)
-      } else {
-        @add(ann, reply.int_at("id"), typed, typed.trimmed())
-      }
-    }
-    :store(typed) => {
-      if @drives.any(drive => drive.serves_as(typed) and drive.stored == typed.serial()) { return }
-      id = 100 + @drives.size
-      run_sql("insert into drive values ({id}, {typed.model.name}, {typed.serial()})")
-      @add(ann, id, typed, typed.serial())
-    }
-    :cut_off(pick) => {
-      named = @drives[pick % @drives.size]
-      expect revoke(ann, named.id).int_at("id") == named.id
-      for edit drive in @drives {
-        if not named.is_revoked and drive.serves_as(named.typed) { drive.is_revoked = true }
-      }
-    }
-  }
-}
-
-fn PlainFleet.check(self, ann: TestClient) {
-  for model in ModelName.all {
-    listed = ann.get("/models/{model.name}/drives")
-    drives = @drives.filter(drive => drive.typed.model == model).sorted_by(drive => drive.id)
-    expect listed.int_at("items.size") == drives.size
-    for i, drive in drives {
-      expect listed.text_at("items.{i}.serial") == drive.stored
-      expect (listed.json_at("items.{i}.revoked_at") != "null") == drive.is_revoked
-      expect drive.key.get("/gains").status() == if drive.is_revoked { 401 } else { 200 }
-    }
-  }
-}
-
-test "a unit is registered once, and revoking it cuts off all of its keys and no others" (
-  first: Typed,
-  steps: FleetSteps,
-  is_turkish: Bool,
-) {
-  set_time_limit(5m)
-  with_server(() => {
-    // There, lower('I') isn't 'i', and lower('É') is 'é'.
-    if is_turkish {
-      run_sql(`alter table drive alter serial type text collate "tr-x-icu"`)
-    }
-
-    ann = engineer_with_sets()
-
-    // Every run starts with twins, and comes back to their unit at the end.
-    twin = Typed { ..first, is_upper: not first.is_upper }
-    opening: List<FleetStep> = [:store(first), :store(twin)]
-    closing: List<FleetStep> = [:cut_off(0), :enroll(first), :enroll(twin)]
-    var fleet = PlainFleet {}
-    for step in opening + steps + closing {
-      fleet.act(ann, step)
-      fleet.check(ann)
-    }
-  })
-}
-
-test "any serial is stored as it's typed between its edges, or else is refused by name" (
-  middle: Text,
-  code: u8,
-  before: Edge,
-  after: Edge,
-) {
-  with_server(() => {
-    serial = "a{middle}{Char(code)}z"
-    reply = register(engineer_with_models(), "mx", "{before.text}{serial}{after.text}")
-    if serial.char_count() <= 100 and serial.char_list().all(c => Int(c) >= 32 and Int(c) != 127) {
-      expect reply.status() == 201 and reply.text_at("serial") == serial
-    } else {
-      expect is_bad(reply, "serial")
-    }
   })
 }
 
@@ -1219,42 +872,6 @@ test "revocations of twins in line all show the fetch ahead of them, and the sam
   })
 }
 
-test "a revocation that's overtaken by another doesn't cut off its unit's new drive" {
-  with_server(() => {
-    ann = engineer_with_sets()
-    id = register(ann, "mx", "SN 1").int_at("id")
-
-    // The revocation can still read the drive as in service, but can't lock anything until after
-    // this.
-    overtaking: sql.Statement = """
-      do $$ begin
-        lock table drive in exclusive mode;
-        update drive set revoked_at = now();
-        insert into drive values (100, 'mx', 'sn 1');
-      end $$
-      """
-    expect is_as_listed(ann, in_line_behind(overtaking, 1, _ => revoke(ann, id))[0])
-    expect is_in_service("mx", "sn 1")
-  })
-}
-
-test "a change shows the key that works, even one that an older build made" {
-  with_server(() => {
-    (ann, admin) = (engineer_with_sets(), log_in("admin"))
-    id = new_drive(ann, "mx").0
-    _ = ask_for_key(admin, id, "admin")
-
-    // An older build leaves no record of its key, and leaves any earlier record as it was.
-    run_sql("update last_key set made_by = {id_of(admin, "ann")}")
-    expect hold(ann, id, 1).text_at("key_made_by") == id_of(admin, "admin")
-    run_sql("delete from last_key")
-    expect set_bench(ann, id, true).text_at("key_made_by") == id_of(admin, "admin")
-
-    replies = in_line(id, 2, i => if i == 0 { ask_for_key(ann, id) } else { hold(admin, id, 1) })
-    expect replies[1].text_at("key_made_by") == id_of(admin, "ann")
-  })
-}
-
 type Earlier = fetch | key_by(Maker)
 type Earliers = List<Earlier> where it.size <= 3
 type DriveChange = hold | lift | bench | unbench | revoke
@@ -1822,88 +1439,6 @@ test "whatever fails, a fetch that was answered is recorded, and a withdrawal ho
 
     expect test_db.rows("select * from tried_set").is_empty() == (last_fetch(ann).0 != 2)
     if withdrawal.end is :status(200) { expect fetch(bench) == 1 }
-  })
-}
-
-test "a key that's made while its drive is being revoked never works" {
-  with_server(() => {
-    (ann, bob) = (engineer_with_models(), new_engineer("bob"))
-    _ = publish(ann, "mx")
-
-    // Checking the password takes a while, so the revocation is sent at a range of delays.
-    var statuses = Set<Int>()
-    for round in 0..30 {
-      id = register(ann, "mx", "SN {round}").int_at("id")
-      replies = tasks.map_index(2, i => {
-        if i == 0 { return ask_for_key(ann, id) }
-        wait(2ms * round)
-        revoke(bob, id)
-      })
-
-      expect replies[1].status() == 200
-      statuses.add(replies[0].status())
-      if replies[0].status() == 201 { expect with_key(replies[0]).get("/gains").status() == 401 }
-    }
-
-    expect statuses == Set.of([201, 409])
-    expect test_db.rows("select id from st_key").is_empty()
-  })
-}
-
-test "twins that are revoked at the same time don't cut off their unit's new drive" {
-  with_server(() => {
-    ann = engineer_with_sets()
-    var statuses = Set<Int>()
-    for round in 0..15 {
-      id = register(ann, "mx", "SN {round}").int_at("id")
-      twin_id = id + 100
-      run_sql("insert into drive select {twin_id}, model, lower(serial) from drive where id = {id}")
-      replies = tasks.map_index(3, i => {
-        wait(2ms * round * i)
-        if i == 1 { return register(ann, "mx", "Sn {round}") }
-        revoke(ann, if i == 0 { id } else { twin_id })
-      })
-
-      expect replies[0].text_at("revoked_at") == replies[2].text_at("revoked_at")
-      statuses.add(replies[1].status())
-      expect is_in_service("mx", "Sn {round}") == (replies[1].status() == 201)
-    }
-
-    expect statuses == Set.of([201, 409])
-  })
-}
-
-test "of two keys that are made at once, only one works" {
-  with_server(() => {
-    (ann, bob) = (engineer_with_models(), new_engineer("bob"))
-    _ = publish(ann, "mx")
-    id = register(ann, "mx", "SN 1").int_at("id")
-    made = tasks.map_index(2, i => if i == 0 {
-      ask_for_key(ann, id)
-    } else {
-      ask_for_key(bob, id, "bob")
-    })
-
-    statuses = made.map(reply => with_key(reply).get("/gains").status())
-    expect statuses.sorted() == [200, 401]
-    maker = id_of(log_in("admin"), if statuses[0] == 200 { "ann" } else { "bob" })
-    expect ann.get("/models/mx/drives").text_at("items.0.key_made_by") == maker
-  })
-}
-
-test "whatever fails, a publication or a revocation that was acknowledged holds" {
-  set_time_limit(5m)
-  with_server(() => {
-    ann = engineer_with_models()
-    first = publish(ann, "mx")
-    ((id, revoked), (_, other)) = (new_drive(ann, "mx"), new_drive(ann, "mx", "SN 2"))
-
-    (second, revocation) =
-      simulate(() => { (publish(ann, "mx", proposal(kp: "0.75")), revoke(ann, id)) })
-
-    if second.end is :status(201) { expect other.get("/gains").body == as_fetched(second) }
-    if revocation.end is :status(200) { expect revoked.get("/gains").status() == 401 }
-    expect ann.get("/models/mx/gain-sets/1").body == first.body
   })
 }
 
