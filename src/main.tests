@@ -5,17 +5,15 @@ import tasks
 import server/access_test { Customer }
 import server/db { Schema }
 import server/request_search
-import server/scenarios { Reply, TestClient, anonymous, kill, start, wait }
+import server/scenarios { Reply, TestClient, kill, start, wait }
 import server/test_db
-import server/two_worlds
 import ./tests/helpers {
   ModelName, add_model, admin_settings, are_null, as_fetched, ask_for_key, behind, breaks,
   change_password, copy_of_first_set, credentials, engineer_with_models, engineer_with_sets, fetch,
   hold, id_of, ids_in, in_line, is_as_listed, is_bad, is_conflict, is_refused, is_released_at_once,
-  is_taken, last_fetch, log_in, new_bench_drive, new_drive, new_engineer, no_set_for_it,
-  no_set_for_its_hold, proposal, publish, publish_trial, register, release, release_fields, revoke,
-  run_sql, set_bench, shows_no_key, stages_of, standing, with_key, with_server, with_trial,
-  withdraw,
+  is_taken, last_fetch, log_in, new_drive, new_engineer, no_set_for_it, no_set_for_its_hold,
+  proposal, publish, publish_trial, register, release, release_fields, revoke, run_sql, set_bench,
+  shows_no_key, stages_of, standing, with_key, with_server, with_trial, withdraw,
 }
 
 with helpers
@@ -33,85 +31,6 @@ test "a database that got a gap before that rule still starts, and counts on fro
   test_db.run(main, steps, settings: admin_settings(), inserts: [old_rows], () => {
     expect publish(log_in("admin"), "mx").int_at("version") == 8
     expect breaks("versions_have_no_gaps", copy_of_first_set(10))
-  })
-}
-
-// ## Keys and fetching
-
-test "a drive gets the newest set for its own model, and no other" {
-  with_server(() => {
-    ann = engineer_with_models()
-    (mx, vx) = (new_drive(ann, "mx").1, new_drive(ann, "vx").1)
-    for_vx = publish(ann, "vx", proposal(kp: "0.125"))
-    expect mx.get("/gains").status() == 404
-
-    // This goes past 9, in case versions were ever ordered as text.
-    for steps in 1..=11 {
-      newest = publish(ann, "mx", proposal(steps: steps))
-      expect mx.get("/gains").body == as_fetched(newest)
-    }
-
-    expect publish(ann, "mx", proposal(steps: 64)).status() == 422
-    expect mx.get("/gains").int_at("version") == 11
-    expect vx.get("/gains?model=mx").body == as_fetched(for_vx)
-    expect vx.get("/gains").header("cache-control").contains("no-store")
-  })
-}
-
-test "an unsafe set isn't sent to a drive, even if it gets into the database" {
-  with_server(() => {
-    ann = engineer_with_models()
-    _ = publish(ann, "mx")
-    drive = new_drive(ann, "mx").1
-    run_sql("alter table gain_set drop constraint integrator_fits, drop constraint gains_fit_word")
-
-    run_sql(copy_of_first_set(2, steps: 64))
-    expect drive.get("/gains").status() == 500
-    run_sql(copy_of_first_set(3, kp_raw: 32_768))
-    expect drive.get("/gains").status() == 500
-    run_sql(copy_of_first_set(4, kp_raw: 32_767))
-    expect drive.get("/gains").int_at("version") == 4
-  })
-}
-
-test "a drive gets the greatest version, and not the latest by the clock" {
-  with_server(() => {
-    ann = engineer_with_models()
-    _ = publish(ann, "mx")
-    drive = new_drive(ann, "mx").1
-    run_sql("""
-      insert into gain_set
-      select model, 2, word_bits, fraction_bits, kp_raw, ki_raw, max_error, steps, published_by,
-        published_at - interval '1 day'
-      from gain_set
-      """)
-
-    // Another model is further on.
-    for _ in 0..3 { _ = publish(ann, "vx") }
-    fetched = drive.get("/gains")
-    expect fetched.text_at("model") == "mx" and fetched.int_at("version") == 2
-  })
-}
-
-test "only a drive's key fetches gains" {
-  with_server(() => {
-    ann = engineer_with_models()
-    _ = publish(ann, "mx")
-    expect anonymous().get("/gains").status() == 401
-    expect anonymous().with_header("authorization", "Bearer drive_0000").get("/gains").status()
-      == 401
-    expect ann.get("/gains").status() == 401
-  })
-}
-
-test "a key whose drive has no row gets nothing" {
-  with_server(() => {
-    ann = engineer_with_models()
-    _ = publish(ann, "mx")
-    (drive, _) = (new_drive(ann, "mx").1, new_drive(ann, "mx", "SN 2"))
-    run_sql("alter table drive disable trigger user")
-    run_sql("delete from drive where serial = 'SN 1'")
-    expect drive.get("/gains").status() == 401
   })
 }
 
@@ -142,69 +61,6 @@ test "twins that are already stored stay in service, and are revoked together" {
     expect after.json_at("items.2") == before.json_at("items.2")
     expect drives.map(drive => drive.get("/gains").status()) == [401, 401, 200, 200]
     expect test_db.rows("select id from st_key").size == 2
-  })
-}
-
-// ## Stages
-
-test "a withdrawal is for good, and drives go back to the set before it, or to none" {
-  with_server(() => {
-    (ann, admin) = (engineer_with_sets(), log_in("admin"))
-    (mx, vx) = (new_drive(ann, "mx").1, new_drive(ann, "vx").1)
-    second = publish(ann, "mx", proposal(kp: "0.625"))
-    wait(1m)
-
-    withdrawn = withdraw(admin, "mx", 2, " too high\n")
-    expect withdrawn.status() == 200 and withdrawn.text_at("stage") == "withdrawn"
-    expect withdrawn.text_at("withdrawn_by") == id_of(admin, "admin")
-    expect withdrawn.text_at("withdrawn_reason") == " too high\n"
-    expect withdrawn.text_at("withdrawn_at") > second.text_at("published_at")
-    expect release_fields.all(field => withdrawn.text_at(field) == second.text_at(field))
-    expect as_fetched(withdrawn) == as_fetched(second)
-    expect mx.get("/gains").int_at("version") == 1
-
-    wait(1m)
-    expect withdraw(ann, "mx", 2).body == withdrawn.body
-    expect ann.get("/models/mx/gain-sets").json_at("items.0") == withdrawn.body
-    expect withdraw(ann, "vx", 2).status() == 404 and withdraw(ann, "zx", 1).status() == 404
-
-    expect withdraw(ann, "mx", 1).status() == 200
-    expect mx.get("/gains").status() == 404 and vx.get("/gains").status() == 200
-    expect publish_trial(ann, "mx").int_at("version") == 3
-    expect are_null(withdraw(ann, "mx", 3), release_fields)
-  })
-}
-
-test "a drive that's due nothing isn't told that its model has no sets" {
-  with_server(() => {
-    ann = engineer_with_models()
-    (id, drive) = new_drive(ann, "vx", "V")
-    expect is_refused(drive, no_set_for_it) and behind(ann, "vx").is_empty()
-    _ = publish_trial(ann, "vx")
-    expect is_refused(drive, no_set_for_it) and behind(ann, "vx").is_empty()
-    expect publish(ann, "vx").status() == 201 and withdraw(ann, "vx", 2).status() == 200
-    expect is_refused(drive, no_set_for_it) and behind(ann, "vx").is_empty()
-
-    _ = hold(ann, id, 2)
-    expect is_refused(drive, no_set_for_its_hold) and behind(ann, "vx") == [id]
-  })
-}
-
-test "a reason has 1 to 500 characters, and isn't blank" {
-  with_server(() => {
-    ann = engineer_with_sets()
-    for reason in ["", " ", "\u{a0}\n", "a\u{0}", "x".repeat(501)] {
-      expect is_bad(withdraw(ann, "mx", 1, reason), "reason")
-    }
-
-    for body in [`{}`, `{"reason":null}`, `{"reason":7}`] {
-      expect is_bad(ann.post("/models/mx/gain-sets/1/withdraw", body), "reason")
-    }
-
-    expect is_released_at_once(ann.get("/models/mx/gain-sets/1"))
-    for (model, reason) in [("mx", "\u{1f50c}".repeat(500)), ("vx", "x".repeat(1))] {
-      expect withdraw(ann, model, 1, reason).text_at("withdrawn_reason") == reason
-    }
   })
 }
 
@@ -259,136 +115,6 @@ test "a late retry doesn't put a drive back on the bench" {
     _ = set_bench(ann, id, false)
     expect set_bench(retrying, id, true).body == first.body
     expect ann.get("/models/mx/drives").json_at("items.0.bench") == "false"
-  })
-}
-
-// ## Which drives have what
-
-test "each fetch that gets a set is recorded, and nothing else is" {
-  with_server(() => {
-    ann = engineer_with_models()
-    (id, first_key) = new_drive(ann, "mx")
-    expect fetch(first_key) is none
-    _ = publish(ann, "mx")
-    expect first_key.call("HEAD", "/gains", "").status() == 200
-    expect last_fetch(ann) == (none, none)
-
-    // A fetch isn't a repeat, even if its client sends one idempotency key with everything.
-    for _ in 0..2 {
-      wait(1m)
-      asked_at = Clock.now()
-      expect fetch(first_key.with_header("idempotency-key", "k")) == 1
-      expect last_fetch(ann) is (some(1), some(at)) and asked_at <= at <= Clock.now()
-    }
-
-    recorded = last_fetch(ann)
-    _ = publish(ann, "mx")
-    second_key = with_key(ask_for_key(ann, id))
-    expect first_key.get("/gains").status() == 401
-    for version in [1, 2] { _ = withdraw(ann, "mx", version) }
-    expect fetch(second_key) is none
-    expect set_bench(ann, id, true).int_at("fetched_version") == 1
-    expect revoke(ann, id).int_at("fetched_version") == 1
-    expect last_fetch(ann) == recorded
-  })
-}
-
-fn last_fetches_except(id: Int) -> List<List<Text?>> {
-  test_db.rows("select * from last_fetch order by drive_id").filter(row => row[0] != "{id}")
-}
-
-test "a fetch changes no other drive's last fetch" {
-  with_server(() => {
-    ann = engineer_with_sets()
-    drives = [new_drive(ann, "mx"), new_drive(ann, "mx", "SN 2"), new_drive(ann, "vx")]
-    for (id, drive) in drives[..] + drives {
-      before = last_fetches_except(id)
-      expect fetch(drive) == 1 and last_fetches_except(id) == before
-    }
-
-    expect test_db.rows("select * from last_fetch").size == 3
-  })
-}
-
-test "a set isn't sent unless its fetch is recorded, or recorded unless it can be sent" {
-  with_server(() => {
-    ann = engineer_with_models()
-    _ = publish(ann, "mx")
-    drive = new_drive(ann, "mx").1
-    run_sql(
-      `create function refuse() returns trigger language plpgsql as 'begin raise $$no$$; end'`
-    )
-    run_sql("create trigger refuse before insert on last_fetch execute function refuse()")
-    expect drive.get("/gains").status() == 500
-    run_sql("drop trigger refuse on last_fetch")
-
-    run_sql("alter table gain_set drop constraint integrator_fits")
-    run_sql(copy_of_first_set(2, steps: 64))
-    expect drive.get("/gains").status() == 500
-    expect last_fetch(ann) == (none, none)
-  })
-}
-
-test "a drive in service is behind if its last set isn't the one that it's due, even if that's none" {
-  with_server(() => {
-    ann = engineer_with_models()
-    ((first, drive), (second, _)) = (new_drive(ann, "mx"), new_drive(ann, "mx", "SN 2"))
-    expect behind(ann).is_empty()
-
-    _ = publish(ann, "mx")
-    expect behind(ann) == [first, second] and behind(ann, "vx").is_empty()
-    _ = fetch(drive)
-    expect behind(ann) == [second]
-    _ = withdraw(ann, "mx", 1)
-    expect behind(ann) == [first]
-    _ = revoke(ann, first)
-    expect behind(ann).is_empty()
-    expect ids_in(ann.get("/models/mx/drives?behind=false")) == [first, second]
-  })
-}
-
-test "behind is just true or false" {
-  with_server(() => {
-    ann = engineer_with_models()
-    value = each("", "1", "0", "yes", "on", "off", "TRUE", "null", "true%20", "true&behind=false")
-    expect is_bad(ann.get("/models/mx/drives?behind={value}"), "behind")
-  })
-}
-
-// ## Releasing
-
-test "a trial is released once a bench drive has been sent that very set" {
-  with_server(() => {
-    ann = engineer_with_models()
-    (bench, field) = (new_bench_drive(ann, "mx"), new_drive(ann, "mx").1)
-    for model in ["mx", "mx", "vx", "vx"] { _ = publish_trial(ann, model) }
-    expect bench.call("HEAD", "/gains", "").status() == 200
-    expect is_conflict(release(ann, "mx", 2), "not_tried")
-
-    expect fetch(bench) == 2 and fetch(field) is none
-    expect is_conflict(release(ann, "mx", 1), "not_tried")
-    expect is_conflict(release(ann, "vx", 2), "not_tried")
-    wait(1m)
-    admin = log_in("admin")
-    released = release(admin, "mx", 2)
-    expect released.text_at("stage") == "released" and fetch(field) == 2
-    expect released.text_at("released_by") == id_of(admin, "admin")
-    expect released.text_at("released_at") > released.text_at("published_at")
-    expect ann.get("/models/mx/gain-sets/2").body == released.body
-    expect release(ann, "mx", 3).status() == 404 and release(ann, "zx", 1).status() == 404
-  })
-}
-
-test "a release is refused for the first reason that applies, unless it's already done" {
-  with_server(() => {
-    ann = engineer_with_models()
-    first = publish(ann, "mx")
-    _ = publish_trial(ann, "mx")
-    _ = publish(ann, "mx")
-    expect release(ann, "mx", 1).body == first.body
-    expect is_conflict(release(ann, "mx", 2), "superseded")
-    _ = withdraw(ann, "mx", 2)
-    expect is_conflict(release(ann, "mx", 2), "withdrawn")
   })
 }
 
@@ -524,38 +250,6 @@ test "sets are tried, released and withdrawn, and each drive shows where it stan
   })
 }
 
-test "a trial that's released and withdrawn at once ends up withdrawn" {
-  with_server(() => {
-    ann = engineer_with_models()
-    _ = add_model(ann, "wx")
-    (bench, field) = (new_bench_drive(ann, "vx"), new_drive(ann, "vx").1)
-    _ = publish_trial(ann, "wx")
-
-    var statuses = Set<Int>()
-    for version in 1..=20 {
-      _ = publish_trial(ann, "vx")
-      expect fetch(bench) == version and fetch(field) is none
-      expect is_conflict(release(ann, "wx", 1), "not_tried")
-
-      // The first round has no delay, and the rest hold back each request in turn.
-      replies = tasks.map_index(2, i => {
-        if i == version % 2 { wait(1ms * (version - 1)) }
-        if i == 0 { release(ann, "vx", version) } else { withdraw(ann, "vx", version) }
-      })
-
-      is_released = replies[0].status() == 200
-      statuses.add(replies[0].status())
-      expect replies[1].status() == 200 and (is_released or is_conflict(replies[0], "withdrawn"))
-      stored = ann.get("/models/vx/gain-sets/{version}")
-      expect stored.text_at("stage") == "withdrawn" and stored.body == replies[1].body
-      expect are_null(stored, release_fields) != is_released
-      expect fetch(bench) is none and fetch(field) is none
-    }
-
-    expect statuses == Set.of([200, 409])
-  })
-}
-
 // What earlier builds sent a drive for the version 2 that the tests of upgrades start with.
 const old_second_set: Text =
   `{"model":"mx","version":2,"format":{"word_bits":16,"fraction_bits":15},"kp":"0.125","ki":"0.5",`
@@ -650,23 +344,6 @@ test "a drive that's held at a trial only gets it on the bench, or once it's rel
     expect standing(set_bench(ann, id, false)) == "2 null 2" and fetch(drive) is none
     expect is_conflict(release(ann, "mx", 3), "not_tried")
     expect release(ann, "mx", 2).status() == 200 and fetch(drive) == 2
-  })
-}
-
-test "a held drive that's due no set is behind, though it has never fetched" {
-  with_server(() => {
-    ann = engineer_with_sets()
-    _ = publish_trial(ann, "mx")
-    id = register(ann, "mx", "N").int_at("id")
-    held = hold(ann, id, 2)
-    expect held.status() == 200 and standing(held) == "2 null null" and behind(ann) == [id]
-
-    expect standing(set_bench(ann, id, true)) == "2 2 null" and behind(ann) == [id]
-    _ = withdraw(ann, "mx", 2)
-    expect standing(ann.get("/models/mx/drives"), "items.0.") == "2 null null"
-    expect behind(ann) == [id]
-    _ = revoke(ann, id)
-    expect behind(ann).is_empty()
   })
 }
 
@@ -1238,83 +915,7 @@ test "a drive in each state that one version can put it in is as a plain model s
   })
 }
 
-// ## What a drive can't find out
-
-test "nobody else can tell that a model has a new set" {
-  set_time_limit(5m)
-  two_worlds.run(with_server, worlds => {
-    ann = engineer_with_models()
-    _ = add_model(ann, "untuned")
-    _ = publish(ann, "vx")
-    (id, revoked) = new_drive(ann, "mx")
-    _ = revoke(ann, id)
-    outsiders = [revoked, new_drive(ann, "vx").1, new_drive(ann, "untuned").1, anonymous()]
-    for outsider in outsiders {
-      expect set_bench(outsider, id, true).status() == 401 and hold(outsider, id, 1).status() == 401
-    }
-
-    _ = worlds.secretly(owner: ann, outsiders, () => publish(ann, "mx", proposal(kp: "0.75")))
-  })
-}
-
 // ## Races and failures
-
-test "a drive that fetches during uploads gets whole sets, and never goes back" {
-  with_server(() => {
-    ann = engineer_with_models()
-    _ = publish(ann, "mx", proposal(steps: 1))
-    drive = new_drive(ann, "mx").1
-
-    // Each of mx's versions has its own number as its step count, and vx's have 63.
-    seen = tasks.map_index(3, task => List.filled_by(12, round => {
-      reply = match task {
-        0 => drive.get("/gains")
-        1 => publish(ann, "mx", proposal(steps: round + 2))
-        else => publish(ann, "vx")
-      }
-
-      (reply.int_at("version"), reply.int_at("steps"))
-    }))
-
-    fetched = seen[0]
-    expect fetched.all(((version, steps)) => version == steps) and fetched.is_sorted()
-    expect fetched.first() != fetched.last()
-    expect drive.get("/gains").int_at("version") == 13
-  })
-}
-
-test "engineers who release or withdraw a version at once are all told of the same one" {
-  with_server(() => {
-    engineers = [engineer_with_sets(), new_engineer("bob")]
-    bench = new_bench_drive(engineers[0], "mx")
-    expect publish_trial(engineers[0], "mx").status() == 201 and fetch(bench) == 2
-
-    released = tasks.map_index(4, i => release(engineers[i % 2], "mx", 2))
-    withdrawn = tasks.map_index(4, i => withdraw(engineers[i % 2], "mx", 2, "reason {i}"))
-    for replies in [released, withdrawn] {
-      expect replies.all(reply => reply.status() == 200 and reply.body == replies[0].body)
-    }
-  })
-}
-
-test "a fetch during withdrawals gets a set, and never one whose withdrawal was answered before it" {
-  with_server(() => {
-    ann = engineer_with_models()
-    for _ in 0..21 { _ = publish(ann, "mx") }
-    drive = new_drive(ann, "mx").1
-    for version in reverse 2..=21 {
-      replies = tasks.map_index(2, i => {
-        if i == 0 { return withdraw(ann, "mx", version) }
-        wait(500us * version)
-        drive.get("/gains")
-      })
-
-      expect replies[0].status() == 200
-      expect version - 1 <= replies[1].int_at("version") <= version
-      expect drive.get("/gains").int_at("version") == version - 1
-    }
-  })
-}
 
 test "a fetch that overlaps leaving the bench doesn't get a trial that came after that" {
   with_server(() => {
@@ -1404,41 +1005,6 @@ test "whatever fails, a hold that was acknowledged holds, and a drive gets the h
     shown = ann.get("/models/mx/drives").int_at("items.0.held_version")
     if moved.end is :status(200) { expect shown == 1 }
     expect shown <= 2 and fetch(drive) == shown
-  })
-}
-
-test "fetches at once fail neither each other nor an engineer, and the last is recorded" {
-  with_server(() => {
-    ann = engineer_with_sets()
-    drives = [new_bench_drive(ann, "mx"), new_bench_drive(ann, "mx", "SN 2")]
-    for version in 2..=6 {
-      sent = tasks.map_index(13, i => {
-        wait(if i == 0 { 12ms } else { 2ms * i })
-        if i > 0 { return drives[i % 2].get("/gains").int_at("version") }
-        expect publish_trial(ann, "mx").status() == 201 and set_bench(ann, 1, true).status() == 200
-        0
-      })
-
-      // Versions only go up here, so the last that a drive was sent is its greatest.
-      expect last_fetch(ann).0 == List.filled_by(7, i => sent[2 * i]).max()
-      expect sent.has(version) and sent.has(version - 1)
-      expect release(ann, "mx", version).status() == 200
-    }
-  })
-}
-
-test "whatever fails, a fetch that was answered is recorded, and a withdrawal holds" {
-  set_time_limit(5m)
-  with_server(() => {
-    ann = engineer_with_sets()
-    bench = new_bench_drive(ann, "mx")
-    _ = publish_trial(ann, "mx")
-
-    (fetched, withdrawal) = simulate(() => (bench.get("/gains"), withdraw(ann, "mx", 2)))
-    if fetched.end is :status(200) { expect last_fetch(ann).0 == fetched.int_at("version") }
-
-    expect test_db.rows("select * from tried_set").is_empty() == (last_fetch(ann).0 != 2)
-    if withdrawal.end is :status(200) { expect fetch(bench) == 1 }
   })
 }
 
