@@ -55,6 +55,9 @@ pub fn disable(admin: TestClient, name: Str) -> Reply {
   admin.post("/engineers/{id_of(admin, name)}/disable", "")
 }
 
+// The accounts that make keys in generated tests.
+pub type Maker = ann | admin
+
 // ## Models and gain sets
 
 pub fn add_model(client: TestClient, name: Str) -> Reply {
@@ -75,6 +78,7 @@ pub fn engineer_with_sets() -> TestClient {
   ann
 }
 
+// The same two, for generated tests.
 pub type ModelName = mx | vx
 
 // The body of an upload in Q15. The gains are JSON, so they can be numbers or strings.
