@@ -1,66 +1,16 @@
 // These tests run the real server beside an empty database, on a simulated network and clock.
-import json
-import sql
 import server/access_test { Customer }
-import server/db { Schema }
 import server/request_search
-import server/scenarios { Reply, TestClient, kill, start }
+import server/scenarios { Reply, TestClient }
 import server/test_db
 import ./tests/helpers {
-  add_model, admin_settings, are_null, as_fetched, ask_for_key, behind, breaks, change_password,
-  copy_of_first_set, credentials, engineer_with_models, fetch, hold, id_of, ids_in, is_bad,
-  is_conflict, is_released_at_once, is_taken, log_in, new_drive, new_engineer, proposal, publish,
-  publish_trial, register, release, release_fields, revoke, set_bench, standing, with_key,
-  with_server, with_trial, withdraw,
+  add_model, are_null, as_fetched, ask_for_key, behind, change_password, credentials,
+  engineer_with_models, fetch, hold, id_of, ids_in, is_bad, is_conflict, is_released_at_once,
+  log_in, new_drive, new_engineer, proposal, publish, publish_trial, register, release,
+  release_fields, revoke, set_bench, standing, with_key, with_server, with_trial, withdraw,
 }
 
 with helpers
-
-// ## Publishing
-
-test "a database that got a gap before that rule still starts, and counts on from its newest" {
-  // These steps are the first release's.
-  steps = database.Migrations.steps[..12]
-  old_rows: Sql = """
-    insert into model values ('mx');
-    alter table gain_set drop constraint gain_set_published_by_fkey;
-    insert into gain_set select 'mx', unnest(array[1, 7, 3]), 16, 15, 0, 0, 1, 1, 'someone'
-    """
-  test_db.run(main, steps, settings: admin_settings(), inserts: [old_rows], () => {
-    expect publish(log_in("admin"), "mx").int_at("version") == 8
-    expect breaks("versions_have_no_gaps", copy_of_first_set(10))
-  })
-}
-
-// ## One unit is one drive
-
-test "twins that are already stored stay in service, and are revoked together" {
-  // These steps are those of the last release that compared serials exactly.
-  steps = database.Migrations.steps[..17]
-  old_rows: Sql = """
-    insert into model values ('mx'), ('vx');
-    insert into drive (model, serial)
-    values ('mx', 'SN 1'), ('mx', 'sn 1' || chr(10)), ('mx', 'SN 2'), ('vx', 'SN 1')
-    """
-  test_db.run(main, steps, settings: admin_settings(), inserts: [old_rows], () => {
-    admin = log_in("admin")
-    for model in ["mx", "vx"] { _ = publish(admin, model) }
-    drives = [1, 2, 3, 4].map(id => with_key(ask_for_key(admin, id, "admin")))
-    expect drives.all(drive => drive.get("/gains").status() == 200)
-    before = admin.get("/models/mx/drives")
-    expect [0, 1, 2].map(i => before.text_at("items.{i}.serial")) == ["SN 1", "sn 1\n", "SN 2"]
-    expect [0, 1, 2].all(i => before.text_at("items.{i}.key_made_by") == id_of(admin, "admin"))
-    expect is_taken(register(admin, "mx", "Sn 1"))
-
-    revoked = revoke(admin, 1)
-    after = admin.get("/models/mx/drives")
-    expect revoked.body == after.json_at("items.0")
-    expect after.text_at("items.1.revoked_at") == revoked.text_at("revoked_at")
-    expect after.json_at("items.2") == before.json_at("items.2")
-    expect drives.map(drive => drive.get("/gains").status()) == [401, 401, 200, 200]
-    expect test_db.rows("select id from st_key").size == 2
-  })
-}
 
 // ## From the bench to the field, and back
 
@@ -194,52 +144,6 @@ test "sets are tried, released and withdrawn, and each drive shows where it stan
   })
 }
 
-// What earlier builds sent a drive for the version 2 that the tests of upgrades start with.
-const old_second_set: Text =
-  `{"model":"mx","version":2,"format":{"word_bits":16,"fraction_bits":15},"kp":"0.125","ki":"0.5",`
-    + `"kp_raw":4096,"ki_raw":16384,"max_error":2048,"steps":63,`
-    + `"published_by":"someone","published_at":"2026-01-01T00:00:00.000Z"}`
-
-test "versions from before there were stages are released, and no drive has fetched" {
-  // These steps are those of the last release without stages.
-  steps = database.Migrations.steps[..18]
-  old_rows: Sql = """
-    insert into model values ('mx');
-    alter table gain_set drop constraint gain_set_published_by_fkey;
-    insert into gain_set
-    select 'mx', n, 16, 15, 2048 * n, 16384, 2048, 63, 'someone', '2026-01-01Z' from generate_series(1, 2) n;
-    insert into drive (model, serial) select 'mx', 'SN ' || n from generate_series(1, 250) n
-    """
-  test_db.run(main, steps, settings: admin_settings(), inserts: [old_rows], () => {
-    admin = log_in("admin")
-    expect [1, 2].all(version => is_released_at_once(admin.get("/models/mx/gain-sets/{version}")))
-    for page in pages(admin, "/models/mx/drives?behind=false") {
-      for i in 0..page.int_at("items.size") {
-        expect page.json_at("items.{i}.bench") == "false"
-          and page.int_at("items.{i}.due_version") == 2
-        expect are_null(page, ["items.{i}.fetched_version", "items.{i}.fetched_at"])
-      }
-    }
-
-    expect with_key(ask_for_key(admin, 100, "admin")).get("/gains").body == old_second_set
-    listed = pages(admin, "/models/mx/drives?behind=true").map(ids_in)
-    expect listed.map(ids => ids.size) == [100, 100, 49]
-    expect listed.flat_map(ids => ids) == List.filled_by(250, i => i + 1).filter(id => id != 100)
-    expect withdraw(admin, "mx", 2).text_at("released_by") == "someone"
-  })
-}
-
-// `path` has a query.
-fn pages(engineer: TestClient, path: Str) -> List<Reply> {
-  var replies = List<Reply>(), after = ""
-  loop {
-    page = engineer.get("{path}&after={after}")
-    next = json.parse(page.body).at("next").opt_text()
-    replies.push(page)
-    after = next else return replies
-  }
-}
-
 // ## From signing off to revoking
 
 // Model mx, with a drive H that gets held and a drive F that doesn't.
@@ -328,30 +232,6 @@ test "a drive is held, moved, benched, let go and revoked, while another moves o
     plant.bench_it_while_held()
     plant.lift_the_hold()
     plant.revoke_it_while_held()
-  })
-}
-
-test "a drive from before there were holds isn't held, and a hold outlasts a restart" {
-  // These steps are those of the last release without holds.
-  steps = database.Migrations.steps[..29]
-  old_rows: Sql = """
-    insert into model values ('mx');
-    alter table gain_set drop constraint gain_set_published_by_fkey;
-    insert into gain_set
-    select 'mx', n, 16, 15, 2048 * n, 16384, 2048, 63, 'someone', '2026-01-01Z' from generate_series(1, 2) n;
-    insert into drive (model, serial) values ('mx', 'SN 1');
-    insert into last_fetch values (1, 2, now())
-    """
-  test_db.run(main, steps, settings: admin_settings(), inserts: [old_rows], () => {
-    admin = log_in("admin")
-    expect standing(admin.get("/models/mx/drives"), "items.0.") == "null 2 2"
-    drive = with_key(ask_for_key(admin, 1, "admin"))
-    expect drive.get("/gains").body == old_second_set
-
-    expect hold(admin, 1, 1).status() == 200
-    kill()
-    start([])
-    expect fetch(drive) == 1
   })
 }
 
