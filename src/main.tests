@@ -1,7 +1,7 @@
 // Tests of the server as a whole. Those of each subject are in tests/, with the helpers.
 import server/access_test { Customer }
 import server/request_search
-import server/scenarios
+import server/scenarios { start }
 import server/test_db
 import ./tests/helpers {
   add_model, ask_for_key, change_password, credentials, fetch, hold, ids_in, log_in, new_engineer,
@@ -9,6 +9,24 @@ import ./tests/helpers {
 }
 
 with helpers
+
+// ## Serving other machines
+
+test "a real name in HOSTS needs STET_BEHIND_PROXY, and then no other name is answered" {
+  with_server(() => {
+    _ = new_engineer("ann")
+    since = scenarios.checkpoint()
+    start(["HOSTS=registry.example,127.0.0.1"])
+
+    // The running server stops cleanly, and the new one exits as it does for any bad setting.
+    expect since.exit_codes() == [0, 2] and since.was_logged("STET_BEHIND_PROXY")
+
+    start(["STET_BEHIND_PROXY=https"])
+    ann = log_in("ann")
+    expect ann.with_host("registry.example").get("/models").status() == 200
+    expect ann.with_host("other.example").get("/models").status() == 421
+  })
+}
 
 // ## Every route
 

@@ -3,8 +3,8 @@ import tasks
 import server/scenarios { wait }
 import ./helpers {
   as_fetched, ask_for_key, behind, breaks, engineer_with_sets, fetch, hold, is_bad, is_conflict,
-  last_fetch, new_drive, new_engineer, publish, publish_trial, register, release, revoke, run_sql,
-  set_bench, shows_no_key, standing, with_key, with_server, withdraw,
+  is_released_at_once, last_fetch, new_drive, new_engineer, publish, publish_trial, register,
+  release, revoke, run_sql, set_bench, shows_no_key, standing, with_key, with_server, withdraw,
 }
 
 with helpers
@@ -133,6 +133,24 @@ test "a drive that's held at a trial only gets it on the bench, or once it's rel
     expect standing(set_bench(ann, id, false)) == "2 null 2" and fetch(drive) is none
     expect is_conflict(release(ann, "mx", 3), "not_tried")
     expect release(ann, "mx", 2).status() == 200 and fetch(drive) == 2
+  })
+}
+
+test "a higher release keeps a drive that's held at a trial from getting it off the bench" {
+  with_server(() => {
+    ann = engineer_with_sets()
+    _ = publish_trial(ann, "mx")
+    (id, drive) = new_drive(ann, "mx")
+    _ = set_bench(ann, id, true)
+    expect fetch(drive) == 2 and hold(ann, id, 2).status() == 200
+    expect is_released_at_once(publish(ann, "mx")) and fetch(drive) == 2
+
+    expect standing(set_bench(ann, id, false)) == "2 null 2"
+    expect fetch(drive) is none and behind(ann) == [id]
+    expect is_conflict(release(ann, "mx", 2), "superseded")
+
+    expect withdraw(ann, "mx", 3).status() == 200 and release(ann, "mx", 2).status() == 200
+    expect fetch(drive) == 2 and behind(ann).is_empty()
   })
 }
 

@@ -2,8 +2,8 @@
 import json
 import server/scenarios { anonymous, as_user, start, wait }
 import ./helpers {
-  add_model, admin_settings, change_password, credentials, disable, log_in, new_engineer,
-  password_of, with_server,
+  add_model, admin_settings, change_password, credentials, disable, is_conflict, log_in,
+  new_engineer, password_of, with_server,
 }
 
 with helpers
@@ -34,6 +34,19 @@ test "the list shows an engineer as adding them did, and says when they're disab
 
     _ = disable(admin, "ann")
     expect admin.get("/engineers").json_at("items.1.disabled") == "true"
+  })
+}
+
+test "a taken name, a weak password and a wrong old password each change nothing" {
+  with_server(() => {
+    (admin, ann) = (log_in("admin"), new_engineer("ann"))
+    expect is_conflict(admin.post("/engineers", credentials("ANN")), "taken")
+    weak = admin.post("/engineers", `{"name":"bob","password":"abc"}`)
+    expect weak.status() == 400 and weak.text_at("code") == "bad_password"
+    expect admin.get("/engineers").int_at("items.size") == 2
+
+    expect change_password(ann, "someone else").status() == 403
+    expect ann.get("/models").status() == 200 and log_in("ann").get("/models").status() == 200
   })
 }
 

@@ -1,6 +1,7 @@
 // Adding and listing models.
+import json
 import server/scenarios { anonymous }
-import ./helpers { add_model, is_conflict, log_in, new_engineer, with_server }
+import ./helpers { add_model, is_bad, is_conflict, log_in, new_engineer, with_server }
 
 with helpers
 
@@ -21,5 +22,23 @@ test "models are listed by name" {
     ann = new_engineer("ann")
     for name in ["vx", "mx"] { _ = add_model(ann, name) }
     expect ann.get("/models").json_at("items") == `[{"name":"mx"},{"name":"vx"}]`
+  })
+}
+
+test "models are listed in pages of 1 to 100" {
+  with_server(() => {
+    ann = new_engineer("ann")
+    names = List.filled_by(101, i => "m{i.zero_pad(3)}")
+    for name in names { expect add_model(ann, name).status() == 201 }
+
+    first = ann.get("/models")
+    expect first.int_at("items.size") == 100
+    for i in 0..100 { expect first.text_at("items.{i}.name") == names[i] }
+    rest = ann.get("/models?after={first.text_at("next")}")
+    expect rest.json_at("items") == `[{"name":"m100"}]`
+    expect json.parse(rest.body).at("next").opt_text() is none
+
+    expect ann.get("/models?limit=2").json_at("items") == `[{"name":"m000"},{"name":"m001"}]`
+    for limit in ["0", "101", "x"] { expect is_bad(ann.get("/models?limit={limit}"), "limit") }
   })
 }

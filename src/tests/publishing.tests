@@ -3,9 +3,9 @@ import tasks
 import server/scenarios { Reply, TestClient, anonymous, kill, start }
 import server/test_db
 import ./helpers {
-  are_null, as_fetched, engineer_with_models, engineer_with_sets, is_bad, is_released_at_once,
-  new_drive, new_engineer, proposal, publish, publish_trial, release_fields, run_sql, stages_of,
-  with_server, with_trial, withdrawal_fields,
+  are_null, as_fetched, engineer_with_models, engineer_with_sets, is_bad, is_conflict,
+  is_released_at_once, new_drive, new_engineer, proposal, publish, publish_trial, release_fields,
+  run_sql, stages_of, with_server, with_trial, withdrawal_fields,
 }
 
 with helpers
@@ -51,6 +51,30 @@ test "a rejection gives the worst case and each problem, and saves nothing" {
 
     expect publish(ann, "mx", proposal(kp: "0.50000000000000000001")).status() == 422
     expect test_db.rows("select * from gain_set").is_empty()
+  })
+}
+
+fn has_one_problem(reply: Reply, code: Str, worst_case: Str) -> Bool {
+  reply.status() == 422
+    and reply.int_at("problems.size") == 1
+    and reply.text_at("problems.0.code") == code
+    and reply.text_at("worst_case") == worst_case
+}
+
+test "an engineer can follow the rejections to a set that's accepted" {
+  with_server(() => {
+    ann = engineer_with_sets()
+    misfit = publish(ann, "mx", proposal(ki: "0.1", steps: 1_000))
+    expect has_one_problem(misfit, "ki_not_representable", "6710886400")
+    ki = misfit.text_at("problems.0.nearest.below")
+    expect ki == "0.0999755859375"
+
+    overflow = publish(ann, "mx", proposal(ki: ki, steps: 1_000))
+    expect has_one_problem(overflow, "integrator_overflow", "6709248000")
+    accepted = publish(ann, "mx", proposal(ki: ki, steps: 320))
+    expect accepted.status() == 201 and accepted.int_at("version") == 2
+    just_over = publish(ann, "mx", proposal(ki: ki, steps: 321))
+    expect has_one_problem(just_over, "integrator_overflow", "2153668608")
   })
 }
 
@@ -233,6 +257,19 @@ test "a retry doesn't publish twice, even if a reply is lost" {
     _ = simulate(only: [:lost_reply], () => publish(ann, "mx"))
     expect publish(ann, "mx").int_at("version") == 1
     expect test_db.rows("select * from gain_set").size == 1
+  })
+}
+
+test "a rejection doesn't use up an idempotency key, and a publication does" {
+  with_server(() => {
+    ann = engineer_with_models()
+    retrying = ann.with_header("idempotency-key", "k")
+    expect publish(retrying, "mx", proposal(steps: 64)).status() == 422
+    first = publish(retrying, "mx", proposal(steps: 63))
+    expect first.status() == 201 and first.int_at("version") == 1
+    expect publish(retrying, "mx", proposal(steps: 63)).body == first.body
+    expect is_conflict(publish(retrying, "mx", proposal(steps: 62)), "key_reused")
+    expect ann.get("/models/mx/gain-sets").json_at("items") == "[{first.body}]"
   })
 }
 

@@ -4,9 +4,9 @@ import tasks
 import server/scenarios { wait }
 import server/test_db
 import ./helpers {
-  as_fetched, ask_for_key, engineer_with_models, engineer_with_sets, in_line_behind, is_as_listed,
-  is_conflict, is_in_service, new_drive, new_engineer, proposal, publish, register, revoke, run_sql,
-  shows_no_key, with_key, with_server,
+  as_fetched, ask_for_key, engineer_with_models, engineer_with_sets, fetch, in_line_behind,
+  is_as_listed, is_conflict, is_in_service, new_drive, new_engineer, proposal, publish,
+  publish_trial, register, revoke, run_sql, set_bench, shows_no_key, with_key, with_server,
 }
 
 with helpers
@@ -52,6 +52,28 @@ test "revoking a drive again doesn't cut off its unit's new drive" {
     again = revoke(ann, old_id)
     expect again.status() == 200 and again.body == revoked.body
     expect drive.get("/gains").status() == 200
+  })
+}
+
+test "twins are revoked together, and each keeps its own bench and last fetch" {
+  with_server(() => {
+    ann = engineer_with_sets()
+    _ = publish_trial(ann, "mx")
+    (id, drive) = new_drive(ann, "mx", "T 1")
+    run_sql("insert into drive values (100, 'mx', 't 1')")
+    twin = with_key(ask_for_key(ann, 100))
+    _ = set_bench(ann, id, true)
+    expect fetch(drive) == 2 and fetch(twin) == 1
+
+    expect revoke(ann, 100).status() == 200
+    expect drive.get("/gains").status() == 401 and twin.get("/gains").status() == 401
+    listed = ann.get("/models/mx/drives")
+    for i, (serial, bench, fetched) in [("T 1", "true", 2), ("t 1", "false", 1)] {
+      expect listed.text_at("items.{i}.serial") == serial
+      expect listed.json_at("items.{i}.revoked_at") != "null"
+      expect listed.json_at("items.{i}.bench") == bench
+      expect listed.int_at("items.{i}.fetched_version") == fetched
+    }
   })
 }
 
