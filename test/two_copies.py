@@ -10,6 +10,7 @@ import time
 import urllib.error
 import urllib.request
 from concurrent.futures import ThreadPoolExecutor
+from contextlib import contextmanager
 from fractions import Fraction
 
 PORTS = [int(os.environ["PORT"]) + n for n in range(2)]
@@ -49,10 +50,33 @@ def wait_until_serving(copy):
     raise AssertionError("the server didn't start")
 
 
+def new_drive(token, model, serial):
+    drive = expect(201, f"/models/{model}/drives", token, {"serial": serial})["id"]
+    return drive, expect(201, f"/drives/{drive}/key", token, {"password": PASSWORD})["key"]
+
+
 def new_model_and_drive(token, model):
     expect(201, "/models", token, {"name": model})
-    drive = expect(201, f"/models/{model}/drives", token, {"serial": "\U0001f50c" * 100})["id"]
-    return drive, expect(201, f"/drives/{drive}/key", token, {"password": PASSWORD})["key"]
+    return new_drive(token, model, "\U0001f50c" * 100)
+
+
+@contextmanager
+def polling(count, poll):
+    """While the block runs, thread n of `count` keeps calling poll(n). It fails if any of those do."""
+    done = threading.Event()
+
+    def repeat(n):
+        while not done.is_set():
+            poll(n)
+
+    with ThreadPoolExecutor(count) as pool:
+        pollers = [pool.submit(repeat, n) for n in range(count)]
+        try:
+            yield
+        finally:
+            done.set()
+    for poller in pollers:
+        poller.result()
 
 
 def as_fetched(shown):
@@ -178,72 +202,56 @@ def check_racing_registrations(token):
 def check_stages_while_drives_poll(token):
     """Each even version is tried and then withdrawn, and each odd one is tried and released."""
     bench, bench_key = new_model_and_drive(token, "polled")
-    field = expect(201, "/models/polled/drives", token, {"serial": "field"})["id"]
-    field_key = expect(201, f"/drives/{field}/key", token, {"password": PASSWORD})["key"]
+    _, field_key = new_drive(token, "polled", "field")
     sets, sent = "/models/polled/gain-sets", proposal(16, 15, "0.25", "0.5", 1, 1)
     expect(201, sets, token, sent)
-    withdrawn, may_be_released, done = set(), {1}, threading.Event()
+    withdrawn, may_be_released = set(), {1}
 
     def poll(n):
         key = [bench_key, field_key][n % 2]
-        while not done.is_set():
-            gone = withdrawn.copy()
-            version = expect(200, "/gains", key, copy=n // 2 % 2)["version"]
-            assert version not in gone and (key == bench_key or version in may_be_released)
+        gone = withdrawn.copy()
+        version = expect(200, "/gains", key, copy=n // 2 % 2)["version"]
+        assert version not in gone and (key == bench_key or version in may_be_released)
 
-    with ThreadPoolExecutor(16) as pool:
-        polls = [pool.submit(poll, n) for n in range(16)]
-        try:
-            for version in range(2, 42):
-                expect(200, f"/drives/{bench}/bench", token, {"bench": False})
-                expect(201, sets, token, {**sent, "trial": True}, copy=1)
-                assert expect(409, f"{sets}/{version}/release", token, {})["code"] == "not_tried"
-                expect(200, f"/drives/{bench}/bench", token, {"bench": True}, copy=1)
-                assert expect(200, "/gains", bench_key)["version"] == version
-                listed = expect(200, "/models/polled/drives", token, copy=1)["items"]
-                assert listed[0]["fetched_version"] == version, listed
-                if version % 2:
-                    may_be_released.add(version)
-                    expect(200, f"{sets}/{version}/release", token, {}, copy=1)
-                else:
-                    expect(200, f"{sets}/{version}/withdraw", token, {"reason": "rings"})
-                    withdrawn.add(version)
-        finally:
-            done.set()
-    for finished in polls:
-        finished.result()
+    with polling(16, poll):
+        for version in range(2, 42):
+            expect(200, f"/drives/{bench}/bench", token, {"bench": False})
+            expect(201, sets, token, {**sent, "trial": True}, copy=1)
+            assert expect(409, f"{sets}/{version}/release", token, {})["code"] == "not_tried"
+            expect(200, f"/drives/{bench}/bench", token, {"bench": True}, copy=1)
+            assert expect(200, "/gains", bench_key)["version"] == version
+            listed = expect(200, "/models/polled/drives", token, copy=1)["items"]
+            assert listed[0]["fetched_version"] == version, listed
+            if version % 2:
+                may_be_released.add(version)
+                expect(200, f"{sets}/{version}/release", token, {}, copy=1)
+            else:
+                expect(200, f"{sets}/{version}/withdraw", token, {"reason": "rings"})
+                withdrawn.add(version)
 
 
 def check_holds_while_drives_poll(token):
     """The hold moves up one version at a time, and the newest release stays ahead of it."""
     held, held_key = new_model_and_drive(token, "signed-off")
-    free = expect(201, "/models/signed-off/drives", token, {"serial": "free"})["id"]
-    free_key = expect(201, f"/drives/{free}/key", token, {"password": PASSWORD})["key"]
+    _, free_key = new_drive(token, "signed-off", "free")
     sets, sent = "/models/signed-off/gain-sets", proposal(16, 15, "0.25", "0.5", 1, 1)
     for _ in range(3):
         expect(201, sets, token, sent)
     expect(200, f"/drives/{held}/hold", token, {"version": 1})
-    asked, answered, done = 1, 1, threading.Event()
+    asked, answered = 1, 1
 
-    def poll(copy):
-        while not done.is_set():
-            at_start = answered
-            assert at_start <= expect(200, "/gains", held_key, copy=copy)["version"] <= asked
-            assert expect(200, "/gains", free_key, copy=copy)["version"] >= at_start + 2
+    def poll(n):
+        at_start = answered
+        assert at_start <= expect(200, "/gains", held_key, copy=n % 2)["version"] <= asked
+        assert expect(200, "/gains", free_key, copy=n % 2)["version"] >= at_start + 2
 
-    with ThreadPoolExecutor(16) as pool:
-        polls = [pool.submit(poll, n % 2) for n in range(16)]
-        try:
-            for version in range(2, 42):
-                expect(201, sets, token, sent)
-                asked = version
-                expect(200, f"/drives/{held}/hold", token, {"version": version}, copy=version % 2)
-                answered = version
-                assert expect(200, "/gains", held_key, copy=1 - version % 2)["version"] == version
-        finally:
-            done.set()
-    for finished in polls:
-        finished.result()
+    with polling(16, poll):
+        for version in range(2, 42):
+            expect(201, sets, token, sent)
+            asked = version
+            expect(200, f"/drives/{held}/hold", token, {"version": version}, copy=version % 2)
+            answered = version
+            assert expect(200, "/gains", held_key, copy=1 - version % 2)["version"] == version
 
 
 def check_replies_while_a_drive_polls(token, model):
@@ -254,28 +262,21 @@ def check_replies_while_a_drive_polls(token, model):
         expect(201, sets, token, sent)
     expect(200, f"{sets}/1/withdraw", token, {"reason": "rings"})
     changes = [("hold", {"version": 1}), ("bench", {"bench": False})] * 5 + [("revoke", {})]
-    revoking, done = threading.Event(), threading.Event()
+    revoking = threading.Event()
 
-    def poll(copy):
-        while not done.is_set():
-            status = call("/gains", key, copy=copy)[0]
-            assert status in (200, 404) or (status == 401 and revoking.is_set()), status
+    def poll(n):
+        status = call("/gains", key, copy=n % 2)[0]
+        assert status in (200, 404) or (status == 401 and revoking.is_set()), status
 
-    with ThreadPoolExecutor(64) as pool:
-        polls = [pool.submit(poll, n % 2) for n in range(64)]
-        try:
-            for route, body in changes:
-                expect(200, f"/drives/{drive}/bench", token, {"bench": True})
-                expect(200, f"/drives/{drive}/hold", token, {"version": None}, copy=1)
-                expect(200, "/gains", key)
-                if route == "revoke":
-                    revoking.set()
-                reply = expect(200, f"/drives/{drive}/{route}", token, body)
-                assert [reply] == expect(200, f"/models/{model}/drives", token, copy=1)["items"]
-        finally:
-            done.set()
-    for finished in polls:
-        finished.result()
+    with polling(64, poll):
+        for route, body in changes:
+            expect(200, f"/drives/{drive}/bench", token, {"bench": True})
+            expect(200, f"/drives/{drive}/hold", token, {"version": None}, copy=1)
+            expect(200, "/gains", key)
+            if route == "revoke":
+                revoking.set()
+            reply = expect(200, f"/drives/{drive}/{route}", token, body)
+            assert [reply] == expect(200, f"/models/{model}/drives", token, copy=1)["items"]
 
 
 def main():
