@@ -14,5 +14,5 @@ limits src/main.stet
 
   // Writes take turns by their own locks. A drive's fetch is a write, since it's recorded.
   only src/main may use db.all_read_committed
-  only src/gain_sets may use db.beside_the_request
+  only src/fetching may use db.beside_the_request
   nobody may use other opt-outs

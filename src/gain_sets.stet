@@ -4,7 +4,7 @@ import format { Flat }
 import json { Json }
 import sql { Row }
 import server/db { Page, Tx }
-import server/http { Request, Response, SignedIn }
+import server/http { Request, Response }
 import server/owned
 import server/row
 import server/row_ids { Id }
@@ -23,10 +23,9 @@ pub fn add_routes(edit router: http.Router<Text>) {
   router.change("POST /models/:model/gain-sets/:version/withdraw", withdraw)
   router.query("GET /models/:model/gain-sets", list_versions)
   router.read("GET /models/:model/gain-sets/:version", show_version)
-  router.with(access.for_drives, group => group.read("GET /gains", newest_version))
 }
 
-data Version is Row {
+pub data Version is Row {
   model: Id<Models>,
   version: Int,
   set: GainSet,
@@ -36,7 +35,7 @@ data Version is Row {
 }
 
 // A version as it's sent to a drive, which can load the raw integers as they are.
-data Published is Json {
+pub data VersionForDrive is Json {
   model: Id<Models>,
   version: Int,
   format: Format,
@@ -51,7 +50,7 @@ data Published is Json {
 }
 
 // Says that every field is this version's.
-spec fn Published.shows(self, stored: Version) -> Bool {
+pub spec fn VersionForDrive.shows(self, stored: Version) -> Bool {
   set = stored.set
   @model == stored.model
     and @version == stored.version
@@ -66,10 +65,10 @@ spec fn Published.shows(self, stored: Version) -> Bool {
     and @published_at == stored.published_at
 }
 
-fn Version.view(self) -> Published {
+pub fn Version.for_drive(self) -> VersionForDrive {
   claim result.shows(self)
 
-  Published {
+  VersionForDrive {
     model: @model,
     version: @version,
     format: @set.format,
@@ -84,9 +83,9 @@ fn Version.view(self) -> Published {
   }
 }
 
-// A version as it's shown to an engineer.
-data Staged {
-  published: Flat<Published>,
+// A version as it's shown to an engineer, who also sees its stage.
+data VersionForEngineer {
+  for_drive: Flat<VersionForDrive>,
   stage: Stage,
   released_by: Text?,
   released_at: Moment?,
@@ -95,13 +94,13 @@ data Staged {
   withdrawn_reason: Text?,
 }
 
-Staged is Json { writes_null = true }
+VersionForEngineer is Json { writes_null = true }
 
-fn Version.staged(self) -> Staged {
-  claim result.published.value.shows(self) and result.stage == @history.stage()
+fn Version.for_engineer(self) -> VersionForEngineer {
+  claim result.for_drive.value.shows(self) and result.stage == @history.stage()
 
-  Staged {
-    published: Flat(@view()),
+  VersionForEngineer {
+    for_drive: Flat(@for_drive()),
     stage: @history.stage(),
     released_by: if @history.is_trial { @history.released_by } else { @published_by },
     released_at: if @history.is_trial { @history.released_at } else { @published_at },
@@ -132,7 +131,7 @@ Uploader is Caller<Text> {
 
 data Upload is Json { proposal: Flat<Proposal>, trial: Bool = false }
 
-type Outcome = published(Staged) | rejected(Explanation)
+type Outcome = published(VersionForEngineer) | rejected(Explanation)
 
 Outcome is http.Reply {
   fn respond(take self) -> Response {
@@ -164,7 +163,7 @@ fn publish(uploader: Uploader, edit tx: Tx, model: Str, upload: Upload) -> Outco
   // The reply shows the row that was saved, or else says what's wrong and saves nothing.
   claim if succeeds and result is :published(sent) {
     any add_version returned saved {
-      sent.published.value.shows(saved)
+      sent.for_drive.value.shows(saved)
         and saved.model.value == model
         and saved.set.is_exactly(upload.proposal.value)
     }
@@ -178,7 +177,8 @@ fn publish(uploader: Uploader, edit tx: Tx, model: Str, upload: Upload) -> Outco
   proposal = upload.proposal.value
   models.lock(engineer, edit tx, model)
   match tuning.judge(proposal) {
-    :accepted(set) => :published(add_version(engineer, edit tx, model, set, upload.trial).staged())
+    :accepted(set) =>
+      :published(add_version(engineer, edit tx, model, set, upload.trial).for_engineer())
     :rejected(rejection) => :rejected(rejections.explain(proposal, rejection))
   }
 }
@@ -229,7 +229,7 @@ fn add_version(
 // ## Changing a stage
 
 // A version stays tried, so it doesn't matter that a fetch doesn't lock the model.
-fn release(engineer: Engineer, edit tx: Tx, model: Str, version: Int) -> Staged {
+fn release(engineer: Engineer, edit tx: Tx, model: Str, version: Int) -> VersionForEngineer {
   models.lock(engineer, edit tx, model)
   named = access.gain_sets(engineer).where("model = {model} and version = {version}")
   stored = error.found(tx.one<Version>("select * from {named}"))
@@ -240,7 +240,7 @@ fn release(engineer: Engineer, edit tx: Tx, model: Str, version: Int) -> Staged 
   is_tried = tx.one<Int>("select version from {tried}") is not none
 
   match stages.judge_release(stored.history.stage(), is_superseded, is_tried) {
-    :already_done => stored.staged()
+    :already_done => stored.for_engineer()
     :withdrawn => fail error.conflict("that version is withdrawn", code: "withdrawn")
     :superseded => fail error.conflict("a higher version is released", code: "superseded")
     :not_tried =>
@@ -249,7 +249,7 @@ fn release(engineer: Engineer, edit tx: Tx, model: Str, version: Int) -> Staged 
       tx.execute_one<Version>(
         "update {named} set released_by = {engineer.id}, released_at = now() returning *"
       )
-    ).staged()
+    ).for_engineer()
   }
 }
 
@@ -267,18 +267,18 @@ fn withdraw(
   model: Str,
   version: Int,
   given: Withdrawal,
-) -> Staged {
+) -> VersionForEngineer {
   models.lock(engineer, edit tx, model)
   named = access.gain_sets(engineer).where("model = {model} and version = {version}")
   stored = error.found(tx.one<Version>("select * from {named}"))
-  if stored.history.stage() == :withdrawn { return stored.staged() }
+  if stored.history.stage() == :withdrawn { return stored.for_engineer() }
 
   withdrawn = tx.execute_one<Version>("""
     update {named}
     set withdrawn_by = {engineer.id}, withdrawn_at = now(), withdrawn_reason = {given.reason}
     returning *
     """)
-  row.required(withdrawn).staged()
+  row.required(withdrawn).for_engineer()
 }
 
 // ## Reading
@@ -288,16 +288,16 @@ fn list_versions(
   edit tx: Tx,
   model: Str,
   paging: owned.Wanted<100>,
-) -> Page<Staged> {
+) -> Page<VersionForEngineer> {
   models.check_exists(engineer, edit tx, model)
   sets = access.gain_sets(engineer).where("model = {model}")
   page = tx.page<Version>(sets, "version desc", paging.page())
-  Page { items: page.items.map(version => version.staged()), next: page.next }
+  Page { items: page.items.map(version => version.for_engineer()), next: page.next }
 }
 
-fn show_version(engineer: Engineer, model: Str, version: Int) -> Staged {
+fn show_version(engineer: Engineer, model: Str, version: Int) -> VersionForEngineer {
   claim if succeeds {
-    result.published.value.model.value == model and result.published.value.version == version
+    result.for_drive.value.model.value == model and result.for_drive.value.version == version
   }
 
   sets = access.gain_sets(engineer)
@@ -310,86 +310,5 @@ fn show_version(engineer: Engineer, model: Str, version: Int) -> Staged {
     fail error.other("the database returned another version than was asked for")
   }
 
-  stored.staged()
-}
-
-// A fetch locks its drive before it picks a set, so that drive's fetches are recorded in the order
-// that their sets were picked.
-fn newest_version(caller: SignedIn<Text>, request: Request) -> Published {
-  // A set is only sent to a drive that's in service. It's one stored version of that drive's model,
-  // which isn't withdrawn, and has been released unless the drive is on the bench.
-  // - That the database returns the highest of those is only tested.
-  claim if succeeds {
-    any access.key_holder(asked) returned found {
-      any access.admit_drive(_, admitted) returned drive {
-        any db.Tx.one<Version>(_, _) returned some(stored) {
-          asked.id == caller.id
-            and admitted.drive_id == found.drive_id
-            and result.shows(stored)
-            and stored.model.value == drive.model
-            and stored.history.withdrawn_at is none
-            and (drive.bench
-              or not stored.history.is_trial
-              or stored.history.released_at is not none)
-        }
-      }
-    }
-  }
-
-  // A held drive is sent no version but the one that it's held at.
-  claim if succeeds {
-    any access.key_holder(asked) returned found {
-      any access.admit_drive(_, admitted) returned drive {
-        asked.id == caller.id
-          and admitted.drive_id == found.drive_id
-          and (drive.held_version is none or drive.held_version == result.version)
-      }
-    }
-  }
-
-  // What's sent has been recorded for this drive, and a set is only marked as tried by a bench
-  // drive.
-  claim if succeeds and request.method != "HEAD" {
-    any access.key_holder returned found {
-      any access.record_fetch(_, drive, version, _) returned _ {
-        drive.id == found.drive_id and version == result.version
-      }
-    }
-  }
-
-  claim before access.record_fetch(_, drive, _, is_trial) { drive.bench or not is_trial }
-
-  holder = access.key_holder(caller)
-  db.beside_the_request(() => db.transaction(tx => {
-    drive = access.admit_drive(edit tx, holder)
-    due = due_version(edit tx, drive)
-    if request.method != "HEAD" {
-      access.record_fetch(edit tx, drive, due.version, due.history.stage() == :trial)
-    }
-
-    due.view()
-  }))
-}
-
-fn due_version(edit tx: Tx, drive: access.Drive) -> Version {
-  stored = tx.one<Version>(
-    "select * from {access.own_gain_sets(drive)} order by version desc limit 1"
-  ) else fail nothing_due(drive)
-
-  // A proof can't see which rows a statement picks, so the row is tested here.
-  if stored.model.value != drive.model
-      or not stages.may_be_sent(stored.history.stage(), drive.bench)
-      or (drive.held_version is some(held) and stored.version != held) {
-    fail error.other("the database returned a version that isn't for this drive")
-  }
-
-  stored
-}
-
-fn nothing_due(drive: access.Drive) -> error.Error {
-  if drive.held_version is none {
-    return error.not_found("this drive's model has no gain set that it may be sent")
-  }
-
-  error.not_found("this drive is held at a version that's withdrawn or isn't released")
+  stored.for_engineer()
 }

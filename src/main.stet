@@ -13,6 +13,7 @@ import ./access
 import ./database
 import ./drives
 import ./engineers
+import ./fetching
 import ./gain_sets
 import ./models
 
@@ -27,6 +28,7 @@ fn add_routes(edit router: http.Router<Text>) {
   engineers.add_routes(edit router)
   models.add_routes(edit router)
   gain_sets.add_routes(edit router)
+  fetching.add_routes(edit router)
   drives.add_routes(edit router)
   router.health("/healthz", () => true)
 }
