@@ -15,6 +15,7 @@ import server/row_ids { Id }
 import server/verbs { Verbs }
 import ./access { Drives, Engineer, Models }
 import ./database { accounts }
+import ./gain_sets
 import ./models
 
 pub fn add_routes(edit router: http.Router<Text>) {
@@ -258,8 +259,8 @@ fn read_hold(engineer: Engineer, take _key: http.CallKey, id: Int, wanted: Hold)
 fn set_hold(engineer: Engineer, edit tx: Tx, change: HoldChange) -> DriveView {
   drive = lock_in_service(engineer, edit tx, change.id)
   if change.version is some(version) {
-    sets = access.gain_sets(engineer).where("model = {drive.model.value}")
-    found = tx.one<Int>("select version from {sets} where version = {version}")
+    named = gain_sets.numbered(engineer, drive.model.value, version)
+    found = tx.one<Int>("select version from {named}")
     _ = error.check_field("version", found, "must be null or a version of the drive's model")
   }
 

@@ -16,6 +16,8 @@ import ./engineers
 import ./fetching
 import ./gain_sets
 import ./models
+import ./publishing
+import ./releases
 
 fn add_routes(edit router: http.Router<Text>) {
   // Every other route needs a session or a key.
@@ -27,6 +29,8 @@ fn add_routes(edit router: http.Router<Text>) {
 
   engineers.add_routes(edit router)
   models.add_routes(edit router)
+  publishing.add_routes(edit router)
+  releases.add_routes(edit router)
   gain_sets.add_routes(edit router)
   fetching.add_routes(edit router)
   drives.add_routes(edit router)
