@@ -2,13 +2,14 @@
 // functions, so a handler can only reach what its caller may.
 
 import error
+import json { Json }
 import sql { Row }
 import server/api_keys_sql
 import server/auth
 import server/db { Tx }
 import server/http { SignedIn, Staff }
 import server/members_sql
-import server/row_ids
+import server/row_ids { Id }
 import server/tables
 import ./database
 
@@ -51,6 +52,18 @@ pub Drives is row_ids.Table {
   fn column() -> row_ids.Column { Drives.whole().ids_in("id") }
 }
 
+// A row of that table, whether or not it's revoked. Engineers are shown all of these fields.
+pub data StoredDrive is Row {
+  id: Id<Drives>,
+  model: Id<Models>,
+  serial: Text,
+  revoked_at: Moment?,
+  bench: Bool,
+  held_version: Int?,
+}
+
+pub StoredDrive is Json { writes_null = true }
+
 pub type LastFetches {}
 LastFetches is tables.Shared { name = "last_fetch" }
 
@@ -90,56 +103,55 @@ pub fn key_holder(caller: SignedIn<Text>) -> KeyHolder {
   KeyHolder { drive_id: id }
 }
 
-// A drive that isn't revoked. Only `admit_drive` makes one, from the caller's own row.
-pub type Drive {
+// The drive that's calling, once it's locked and is found to be in service. Unlike a StoredDrive,
+// it grants access, so only `admit_drive` makes one.
+pub type AdmittedDrive {
   pub readonly id: Int,
   pub readonly model: Text,
   pub readonly bench: Bool,
   pub readonly held_version: Int?,
 }
 
-data DriveRow is Row { id: Int, model: Text, bench: Bool, held_version: Int?, revoked_at: Moment? }
-
 // Locks the drive's row until the commit. Fails with 401 for a revoked drive.
-pub fn admit_drive(edit tx: Tx, holder: KeyHolder) -> Drive {
+pub fn admit_drive(edit tx: Tx, holder: KeyHolder) -> AdmittedDrive {
   // It's the drive that the caller's key was made for.
   claim if succeeds { result.id == holder.drive_id }
 
   // Its row was read for this request, and wasn't revoked.
   claim if succeeds {
-    any db.Tx.find_for_update<DriveRow>(_, _, _) returned some(row) {
-      row.id == result.id
+    any db.Tx.find_for_update<StoredDrive>(_, _, _) returned some(row) {
+      row.id.value == result.id
         and row.revoked_at is none
-        and row.model == result.model
+        and row.model.value == result.model
         and row.bench == result.bench
         and row.held_version == result.held_version
     }
   }
 
   id = holder.drive_id
-  found = tx.find_for_update<DriveRow>(Drives.rows(), id)
+  found = tx.find_for_update<StoredDrive>(Drives.rows(), id)
 
   // Revoking a drive removes its key. Its row is checked too, so that no stray key outlasts that.
   row = found else fail revoked()
-  if row.id != id {
+  if row.id.value != id {
     fail error.other("the database returned another drive's row")
   }
 
   if row.revoked_at is not none { fail revoked() }
-  Drive { id, model: row.model, bench: row.bench, held_version: row.held_version }
+  AdmittedDrive { id, model: row.model.value, bench: row.bench, held_version: row.held_version }
 }
 
 fn revoked() -> error.Error { error.new(401, "this drive is revoked") }
 
 // This is all that a drive can read. A hold only narrows it, so it can't bring back a withdrawn
 // set, or take a trial off the bench.
-pub fn own_gain_sets(drive: Drive) -> sql.Rows<GainSets> {
+pub fn own_gain_sets(drive: AdmittedDrive) -> sql.Rows<GainSets> {
   sets = sendable(drive.model, drive.bench)
   if drive.held_version is some(held) { sets.where("version = {held}") } else { sets }
 }
 
 // This is all that a drive can write. `now()` would be from before the wait for the drive's lock.
-pub fn record_fetch(edit tx: Tx, drive: Drive, version: Int, is_trial: Bool) {
+pub fn record_fetch(edit tx: Tx, drive: AdmittedDrive, version: Int, is_trial: Bool) {
   tx.execute("""
     insert into {LastFetches.rows()} (drive_id, fetched_version, fetched_at)
     values ({drive.id}, {version}, clock_timestamp())

@@ -11,9 +11,8 @@ import server/http { Created, Request, Response }
 import server/members
 import server/owned
 import server/row
-import server/row_ids { Id }
 import server/verbs { Verbs }
-import ./access { Drives, Engineer, Models }
+import ./access { Drives, Engineer, StoredDrive }
 import ./database { accounts }
 import ./gain_sets
 import ./models
@@ -44,18 +43,12 @@ type TypedSerial = SizedSerial
 
 data NewDrive is Json { serial: TypedSerial }
 
-data Drive is Row {
-  id: Id<Drives>,
-  model: Id<Models>,
-  serial: Text,
-  revoked_at: Moment?,
-  bench: Bool,
-  held_version: Int?,
+data Status is Row {
+  drive: StoredDrive,
+  due_version: Int?,
+  fetched_version: Int?,
+  fetched_at: Moment?,
 }
-
-Drive is Json { writes_null = true }
-
-data Status is Row { drive: Drive, due_version: Int?, fetched_version: Int?, fetched_at: Moment? }
 
 // Each of a model's drives, with the version that it would be sent now, and the last that it was.
 fn statuses(engineer: Engineer, model: Str) -> sql.Rows<Status> {
@@ -76,13 +69,13 @@ fn statuses(engineer: Engineer, model: Str) -> sql.Rows<Status> {
     """
 }
 
-fn Drive.status(self, engineer: Engineer, edit tx: Tx) -> Status {
-  row.required(tx.find<Status>(statuses(engineer, @model.value), @id.value))
+fn status_of(engineer: Engineer, edit tx: Tx, drive: StoredDrive) -> Status {
+  row.required(tx.find<Status>(statuses(engineer, drive.model.value), drive.id.value))
 }
 
 // A drive as it's sent. It says who made the key that works for it now, if one does.
 data DriveView {
-  drive: Flat<Drive>,
+  drive: Flat<StoredDrive>,
   key_made_by: Text?,
   key_made_at: Moment?,
   due_version: Int?,
@@ -139,7 +132,7 @@ fn register(engineer: Engineer, edit tx: Tx, model: Str, new: NewDrive) -> Creat
   // The id is taken if another program stored a drive under an id of its own choosing. Each try
   // takes the sequence's next one, so that no id is ever given out twice.
   loop {
-    added = tx.execute_one<Drive>("""
+    added = tx.execute_one<StoredDrive>("""
       insert into {access.drives(engineer)} (model, serial) values ({model}, {trimmed(new.serial)})
       on conflict (id) do nothing returning *
       """) catch error.Error { status: 409, .. } {
@@ -147,7 +140,7 @@ fn register(engineer: Engineer, edit tx: Tx, model: Str, new: NewDrive) -> Creat
     }
 
     if added is some(drive) {
-      return Created(drive.status(engineer, edit tx).view(key: none))
+      return Created(status_of(engineer, edit tx, drive).view(key: none))
     }
   }
 }
@@ -183,7 +176,7 @@ fn list_drives(
 }
 
 // A revoked drive has none, even if its key was left behind.
-fn working_key(drive: Drive) -> KeyOrigin? {
+fn working_key(drive: StoredDrive) -> KeyOrigin? {
   if drive.revoked_at is not none { return none }
   active_key(drive.id.value)
 }
@@ -208,14 +201,20 @@ fn key_before(engineer: Engineer, id: Int) -> KeyBefore {
 }
 
 // The drive has to be locked, so that no fetch or key comes between the change and this reply.
-fn Drive.view_after_change(self, engineer: Engineer, edit tx: Tx, key: KeyBefore) -> DriveView {
-  recorded = tx.one<KeyOrigin>(recorded_key(engineer, @id.value))
-  @status(engineer, edit tx).view(if recorded == key.recorded { key.active } else { recorded })
+fn view_after_change(
+  engineer: Engineer,
+  edit tx: Tx,
+  drive: StoredDrive,
+  key: KeyBefore,
+) -> DriveView {
+  recorded = tx.one<KeyOrigin>(recorded_key(engineer, drive.id.value))
+  status_of(engineer, edit tx, drive)
+    .view(if recorded == key.recorded { key.active } else { recorded })
 }
 
 // Fails with 404 if there's no such drive, and with 409 if it's revoked.
-fn lock_in_service(engineer: Engineer, edit tx: Tx, id: Int) -> Drive {
-  drive = error.found(tx.find_for_update<Drive>(access.drives(engineer), id))
+fn lock_in_service(engineer: Engineer, edit tx: Tx, id: Int) -> StoredDrive {
+  drive = error.found(tx.find_for_update<StoredDrive>(access.drives(engineer), id))
   if drive.revoked_at is not none {
     fail error.conflict("that drive is revoked", code: "revoked")
   }
@@ -240,7 +239,7 @@ fn set_bench(engineer: Engineer, edit tx: Tx, change: BenchChange) -> DriveView 
   tx.must_change(
     "update {access.drives(engineer)} set bench = {change.bench} where id = {change.id}"
   )
-  drive.view_after_change(engineer, edit tx, change.key)
+  view_after_change(engineer, edit tx, drive, change.key)
 }
 
 // Null lifts the hold, so a `version` that's left out has to be told apart from that.
@@ -267,13 +266,13 @@ fn set_hold(engineer: Engineer, edit tx: Tx, change: HoldChange) -> DriveView {
   tx.must_change(
     "update {access.drives(engineer)} set held_version = {change.version} where id = {change.id}"
   )
-  drive.view_after_change(engineer, edit tx, change.key)
+  view_after_change(engineer, edit tx, drive, change.key)
 }
 
 // A drive's twins are revoked with it. Revoking it again changes nothing, even if its unit is back
 // in service, so it's safe to retry.
 fn revoke(engineer: Engineer, edit tx: Tx, id: Int) -> DriveView {
-  named = error.found(tx.find<Drive>(access.drives(engineer), id))
+  named = error.found(tx.find<StoredDrive>(access.drives(engineer), id))
   if named.revoked_at is none {
     unit = in_service_as(engineer, named.model.value, named.serial)
     twins = tx.all<Int>("select id from {unit} order by id for no key update")
@@ -285,7 +284,7 @@ fn revoke(engineer: Engineer, edit tx: Tx, id: Int) -> DriveView {
     }
   }
 
-  status = named.status(engineer, edit tx)
+  status = status_of(engineer, edit tx, named)
   if status.drive.revoked_at is none { fail error.other("a drive isn't one of its own unit's") }
   status.view(key: none)
 }

@@ -3,7 +3,7 @@ import error
 import server/db { Tx }
 import server/http { Request, SignedIn }
 import server/verbs { Verbs }
-import ./access
+import ./access { AdmittedDrive }
 import ./gain_sets { Version, VersionForDrive }
 import ./stages
 
@@ -69,7 +69,7 @@ fn fetch_gains(caller: SignedIn<Text>, request: Request) -> VersionForDrive {
   }))
 }
 
-fn due_version(edit tx: Tx, drive: access.Drive) -> Version {
+fn due_version(edit tx: Tx, drive: AdmittedDrive) -> Version {
   stored = tx.one<Version>(
     "select * from {access.own_gain_sets(drive)} order by version desc limit 1"
   ) else fail nothing_due(drive)
@@ -84,7 +84,7 @@ fn due_version(edit tx: Tx, drive: access.Drive) -> Version {
   stored
 }
 
-fn nothing_due(drive: access.Drive) -> error.Error {
+fn nothing_due(drive: AdmittedDrive) -> error.Error {
   if drive.held_version is none {
     return error.not_found("this drive's model has no gain set that it may be sent")
   }
