@@ -9,6 +9,9 @@ limits src/main.stet
   only src/access may use server/tables
   nobody may use db.unchecked
 
+  // A drive reads no set but the one that it's due.
+  only src/due may use src/access.own_model_sets
+
   // Only the routes that manage a drive may make, list or remove its key.
   only src/drives may use api_keys_sql.device_key_rights, api_keys_sql.list_device_keys, api_keys_sql.revoke_device_keys
 

@@ -81,11 +81,6 @@ pub fn last_fetches(_: Engineer) -> sql.Rows<LastFetches> { LastFetches.rows().r
 pub fn last_keys(_: Engineer) -> sql.Writable<LastKeys, sql.Everyone> { LastKeys.rows() }
 pub fn tried_sets(_: Engineer) -> sql.Rows<TriedSets> { TriedSets.rows().read_only() }
 
-// The highest of these is what such a drive is due, unless it's held.
-pub fn sendable_sets(_: Engineer, model: Str, is_on_bench: Bool) -> sql.Rows<GainSets> {
-  sendable(model, is_on_bench)
-}
-
 // ## What a drive may reach
 
 // Says which drive a caller's key was made for.
@@ -143,11 +138,9 @@ pub fn admit_drive(edit tx: Tx, holder: KeyHolder) -> AdmittedDrive {
 
 fn revoked() -> error.Error { error.new(401, "this drive is revoked") }
 
-// This is all that a drive can read. A hold only narrows it, so it can't bring back a withdrawn
-// set, or take a trial off the bench.
-pub fn own_gain_sets(drive: AdmittedDrive) -> sql.Rows<GainSets> {
-  sets = sendable(drive.model, drive.bench)
-  if drive.held_version is some(held) { sets.where("version = {held}") } else { sets }
+// This is all that a drive's fetch can read. Only `due` may call it, and narrows it further.
+pub fn own_model_sets(drive: AdmittedDrive) -> sql.Rows<GainSets> {
+  GainSets.rows().where("model = {drive.model}").read_only()
 }
 
 // This is all that a drive can write. `now()` would be from before the wait for the drive's lock.
@@ -165,10 +158,4 @@ pub fn record_fetch(edit tx: Tx, drive: AdmittedDrive, version: Int, is_trial: B
       on conflict do nothing
       """)
   }
-}
-
-// This is `stages.may_be_sent` in SQL. Each of the two conditions has an index.
-fn sendable(model: Str, is_on_bench: Bool) -> sql.Rows<GainSets> {
-  sets = GainSets.rows().where("model = {model} and withdrawn_at is null").read_only()
-  if is_on_bench { sets } else { sets.where("not is_trial or released_at is not null") }
 }

@@ -115,7 +115,7 @@ pub Migrations is db.Schema {
             num_nulls(withdrawn_by, withdrawn_at, withdrawn_reason) in (0, 3))
         """,
     ).block_rollback(),
-    // It's for `access.sendable`, so that a fetch doesn't slow down as trials pile up.
+    // It's for `due.sendable`, so that a fetch doesn't slow down as trials pile up.
     db.step(
       "index_released_gain_set",
       """
@@ -144,7 +144,7 @@ pub Migrations is db.Schema {
     db_rules.on_update("withdrawal_is_final", "gain_set", "old.withdrawn_at is null"),
     db_rules.drop("gain_set_never_changes"),
     db.step("add_drive_bench", "alter table drive add column bench boolean not null default false"),
-    // It's for `access.sendable`, to a bench drive.
+    // It's for `due.sendable`, to a bench drive.
     db.step(
       "index_unwithdrawn_gain_set",
       """

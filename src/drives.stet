@@ -10,10 +10,10 @@ import server/db { Page, Tx }
 import server/http { Created, Request, Response }
 import server/members
 import server/owned
-import server/row
 import server/verbs { Verbs }
 import ./access { Drives, Engineer, StoredDrive }
 import ./database { accounts }
+import ./due { Status }
 import ./gain_sets
 import ./models
 
@@ -43,36 +43,6 @@ type TypedSerial = SizedSerial
 
 data NewDrive is Json { serial: TypedSerial }
 
-data Status is Row {
-  drive: StoredDrive,
-  due_version: Int?,
-  fetched_version: Int?,
-  fetched_at: Moment?,
-}
-
-// Each of a model's drives, with the version that it would be sent now, and the last that it was.
-fn statuses(engineer: Engineer, model: Str) -> sql.Rows<Status> {
-  for_bench = access.sendable_sets(engineer, model, is_on_bench: true)
-  for_others = access.sendable_sets(engineer, model, is_on_bench: false)
-  """
-    select id, model, serial, revoked_at, bench, held_version, fetched_version, fetched_at,
-      case when revoked_at is not null then null
-        when held_version is not null and bench
-          then (select version from {for_bench} where version = drive.held_version)
-        when held_version is not null
-          then (select version from {for_others} where version = drive.held_version)
-        when bench then (select max(version) from {for_bench})
-        else (select max(version) from {for_others})
-      end as due_version
-    from {access.drives(engineer)} left join {access.last_fetches(engineer)} on drive_id = id
-    where model = {model}
-    """
-}
-
-fn status_of(engineer: Engineer, edit tx: Tx, drive: StoredDrive) -> Status {
-  row.required(tx.find<Status>(statuses(engineer, drive.model.value), drive.id.value))
-}
-
 // A drive as it's sent. It says who made the key that works for it now, if one does.
 data DriveView {
   drive: Flat<StoredDrive>,
@@ -87,14 +57,14 @@ DriveView is Json { writes_null = true }
 
 data KeyOrigin is Row { made_by: Text, made_at: Moment }
 
-fn Status.view(self, key: KeyOrigin?) -> DriveView {
+fn view(status: Status, key: KeyOrigin?) -> DriveView {
   DriveView {
-    drive: Flat(@drive),
+    drive: Flat(status.drive),
     key_made_by: key?.made_by,
     key_made_at: key?.made_at,
-    due_version: @due_version,
-    fetched_version: @fetched_version,
-    fetched_at: @fetched_at,
+    due_version: status.due_version,
+    fetched_version: status.fetched_version,
+    fetched_at: status.fetched_at,
   }
 }
 
@@ -140,7 +110,7 @@ fn register(engineer: Engineer, edit tx: Tx, model: Str, new: NewDrive) -> Creat
     }
 
     if added is some(drive) {
-      return Created(status_of(engineer, edit tx, drive).view(key: none))
+      return Created(view(due.status_of(engineer, edit tx, drive), key: none))
     }
   }
 }
@@ -157,22 +127,14 @@ fn list_drives(
   filter: Filter,
   paging: owned.Wanted<100>,
 ) -> Page<DriveView> {
-  var listed = statuses(engineer, model)
-  if filter.behind == "true" {
-    // A held drive that has never fetched is behind even if it's due nothing, and one that has
-    // fetched differs from a null anyway. So `due_version`, which is slow, is only named once.
-    listed = listed.where("""
-      revoked_at is null and (fetched_version is distinct from due_version
-        or (held_version is not null and fetched_version is null))
-      """)
-  }
-
+  var listed = due.statuses(engineer, model)
+  if filter.behind == "true" { listed = due.only_behind(listed) }
   page = db.snapshot(tx => {
     models.check_exists(engineer, edit tx, model)
     tx.page<Status>(listed, "id", paging.page())
   })
 
-  Page { items: page.items.map(status => status.view(working_key(status.drive))), next: page.next }
+  Page { items: page.items.map(status => view(status, working_key(status.drive))), next: page.next }
 }
 
 // A revoked drive has none, even if its key was left behind.
@@ -208,8 +170,10 @@ fn view_after_change(
   key: KeyBefore,
 ) -> DriveView {
   recorded = tx.one<KeyOrigin>(recorded_key(engineer, drive.id.value))
-  status_of(engineer, edit tx, drive)
-    .view(if recorded == key.recorded { key.active } else { recorded })
+  view(
+    due.status_of(engineer, edit tx, drive),
+    if recorded == key.recorded { key.active } else { recorded },
+  )
 }
 
 // Fails with 404 if there's no such drive, and with 409 if it's revoked.
@@ -284,9 +248,9 @@ fn revoke(engineer: Engineer, edit tx: Tx, id: Int) -> DriveView {
     }
   }
 
-  status = status_of(engineer, edit tx, named)
+  status = due.status_of(engineer, edit tx, named)
   if status.drive.revoked_at is none { fail error.other("a drive isn't one of its own unit's") }
-  status.view(key: none)
+  view(status, key: none)
 }
 
 data Confirmation is Json { password: Password }

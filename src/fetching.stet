@@ -4,6 +4,7 @@ import server/db { Tx }
 import server/http { Request, SignedIn }
 import server/verbs { Verbs }
 import ./access { AdmittedDrive }
+import ./due
 import ./gain_sets { Version, VersionForDrive }
 import ./stages
 
@@ -60,19 +61,17 @@ fn fetch_gains(caller: SignedIn<Text>, request: Request) -> VersionForDrive {
   holder = access.key_holder(caller)
   db.beside_the_request(() => db.transaction(tx => {
     drive = access.admit_drive(edit tx, holder)
-    due = due_version(edit tx, drive)
+    sent = due_version(edit tx, drive)
     if request.method != "HEAD" {
-      access.record_fetch(edit tx, drive, due.version, due.history.stage() == :trial)
+      access.record_fetch(edit tx, drive, sent.version, sent.history.stage() == :trial)
     }
 
-    due.for_drive()
+    sent.for_drive()
   }))
 }
 
 fn due_version(edit tx: Tx, drive: AdmittedDrive) -> Version {
-  stored = tx.one<Version>(
-    "select * from {access.own_gain_sets(drive)} order by version desc limit 1"
-  ) else fail nothing_due(drive)
+  stored = tx.one<Version>(due.for_fetch(drive)) else fail nothing_due(drive)
 
   // A proof can't see which rows a statement picks, so the row is tested here.
   if stored.model.value != drive.model

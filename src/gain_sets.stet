@@ -105,6 +105,10 @@ pub fn Version.for_engineer(self) -> VersionForEngineer {
   }
 }
 
+pub fn of_model(engineer: Engineer, model: Str) -> sql.Rows<GainSets> {
+  access.gain_sets(engineer).where("model = {model}").read_only()
+}
+
 // The row of one version, if the model has it.
 pub fn numbered(
   engineer: Engineer,
@@ -125,8 +129,7 @@ fn list_versions(
   paging: owned.Wanted<100>,
 ) -> Page<VersionForEngineer> {
   models.check_exists(engineer, edit tx, model)
-  sets = access.gain_sets(engineer).where("model = {model}")
-  page = tx.page<Version>(sets, "version desc", paging.page())
+  page = tx.page<Version>(of_model(engineer, model), "version desc", paging.page())
   Page { items: page.items.map(version => version.for_engineer()), next: page.next }
 }
 

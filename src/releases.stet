@@ -6,6 +6,7 @@ import server/http
 import server/row
 import server/verbs { Verbs }
 import ./access { Engineer }
+import ./due
 import ./gain_sets { Version, VersionForEngineer }
 import ./models
 import ./stages
@@ -25,7 +26,7 @@ fn lock_version(engineer: Engineer, edit tx: Tx, model: Str, version: Int) -> Ve
 // A version stays tried, so it doesn't matter that a fetch doesn't lock the model.
 fn release(engineer: Engineer, edit tx: Tx, model: Str, version: Int) -> VersionForEngineer {
   stored = lock_version(engineer, edit tx, model, version)
-  released = access.sendable_sets(engineer, model, is_on_bench: false)
+  released = due.sendable(gain_sets.of_model(engineer, model), is_on_bench: false)
   is_superseded =
     tx.one<Int>("select version from {released} where version > {version} limit 1") is not none
   tried = access.tried_sets(engineer).where("model = {model} and version = {version}")
