@@ -88,7 +88,7 @@ pub Migrations is db.Schema {
     db_rules.on_update("drive_keeps_its_id", "drive", "new.id = old.id").ignorable(),
     db_rules.on_update("model_keeps_its_name", "model", "new.name = old.name").ignorable(),
     db_rules.on_delete("model_is_kept", "model", "false").ignorable(),
-    // It's for `drives.in_service_as`. It can't be unique, since twins may already be stored.
+    // It's for `Unit.in_service`. It can't be unique, since twins may already be stored.
     db.step(
       "index_drive_by_unit",
       """

@@ -11,11 +11,12 @@ import server/http { Created, Request, Response }
 import server/members
 import server/owned
 import server/verbs { Verbs }
-import ./access { Drives, Engineer, StoredDrive }
+import ./access { Engineer, StoredDrive }
 import ./database { accounts }
 import ./due { Status }
 import ./gain_sets
 import ./models
+import ./units { TypedSerial, Unit }
 
 pub fn add_routes(edit router: http.Router<Text>) {
   router.change("POST /models/:model/drives", register)
@@ -29,17 +30,6 @@ pub fn add_routes(edit router: http.Router<Text>) {
     group.change_after("POST /drives/:id/key", confirm_password, replace_key, key: :ignored)
   })
 }
-
-// Drops what a barcode scanner or a paste adds. `trim` would drop a form feed too.
-fn trimmed(typed: Str) -> Str { typed.trim_chars(edges) }
-
-const edges = ascii_set(" \t\r\n")
-
-type SizedSerial = Text
-  where not it.is_blank() and trimmed(it).char_count() <= 100, "must have 1 to 100 characters"
-
-type TypedSerial = SizedSerial
-  where trimmed(it).bytes.all(c => c >= 0x20 and c != 0x7f), "can't have a control character"
 
 data NewDrive is Json { serial: TypedSerial }
 
@@ -68,34 +58,15 @@ fn view(status: Status, key: KeyOrigin?) -> DriveView {
   }
 }
 
-// The drives that are in service as this unit. There can be several, called twins, if they were
-// stored without this test. Under "C", `lower` only changes A to Z, whatever the locale is.
-fn in_service_as(
-  engineer: Engineer,
-  model: Str,
-  serial: Str,
-) -> sql.Writable<Drives, sql.Everyone> {
-  access.drives(engineer).where("""
-    model = {model} and revoked_at is null
-    and lower(btrim(serial, ' ' || chr(9) || chr(10) || chr(13)) collate "C")
-      = {trimmed(serial).lower_ascii()}
-    """)
-}
-
-// Has registrations of one unit take turns. It may have no row to lock.
-fn lock_unit(edit tx: Tx, model: Str, serial: Str) {
-  unit = "{model} {trimmed(serial).lower_ascii()}"
-  tx.execute("select pg_advisory_xact_lock(hashtextextended({unit}, 0))")
-}
-
 fn serial_taken() -> error.Error {
   error.conflict("that drive is already in service", code: "serial_taken")
 }
 
 fn register(engineer: Engineer, edit tx: Tx, model: Str, new: NewDrive) -> Created<DriveView> {
   models.check_exists(engineer, edit tx, model)
-  lock_unit(edit tx, model, new.serial)
-  if not tx.all<Int>("select id from {in_service_as(engineer, model, new.serial)}").is_empty() {
+  unit = Unit(model, new.serial)
+  unit.lock(edit tx)
+  if not tx.all<Int>("select id from {unit.in_service(engineer)}").is_empty() {
     fail serial_taken()
   }
 
@@ -103,7 +74,8 @@ fn register(engineer: Engineer, edit tx: Tx, model: Str, new: NewDrive) -> Creat
   // takes the sequence's next one, so that no id is ever given out twice.
   loop {
     added = tx.execute_one<StoredDrive>("""
-      insert into {access.drives(engineer)} (model, serial) values ({model}, {trimmed(new.serial)})
+      insert into {access.drives(engineer)} (model, serial)
+      values ({model}, {units.trimmed(new.serial)})
       on conflict (id) do nothing returning *
       """) catch error.Error { status: 409, .. } {
       fail serial_taken()  // Another program has just stored this serial, without the lock.
@@ -238,12 +210,12 @@ fn set_hold(engineer: Engineer, edit tx: Tx, change: HoldChange) -> DriveView {
 fn revoke(engineer: Engineer, edit tx: Tx, id: Int) -> DriveView {
   named = error.found(tx.find<StoredDrive>(access.drives(engineer), id))
   if named.revoked_at is none {
-    unit = in_service_as(engineer, named.model.value, named.serial)
-    twins = tx.all<Int>("select id from {unit} order by id for no key update")
+    in_service = Unit(named.model.value, named.serial).in_service(engineer)
+    twins = tx.all<Int>("select id from {in_service} order by id for no key update")
 
     // It isn't among them if another request has just revoked it, and then any that are, are new.
     if twins.has(id) {
-      tx.must_change("update {unit} set revoked_at = now()")
+      tx.must_change("update {in_service} set revoked_at = now()")
       for twin in twins { api_keys_sql.revoke_device_keys(edit tx, "{twin}") }
     }
   }
