@@ -12,8 +12,10 @@ limits src/main.stet
   // A drive reads no set but the one that it's due.
   only src/due may use src/access.own_model_sets
 
-  // Only the routes that manage a drive may make, list or remove its key.
-  only src/drives may use api_keys_sql.device_key_rights, api_keys_sql.list_device_keys, api_keys_sql.revoke_device_keys
+  // Only these may make, list or remove a drive's key.
+  only src/drive_keys may use api_keys_sql.device_key_rights
+  only src/key_origins may use api_keys_sql.list_device_keys
+  only src/drive_keys, src/drives may use api_keys_sql.revoke_device_keys
 
   // Writes take turns by their own locks. A drive's fetch is a write, since it's recorded.
   only src/main may use db.all_read_committed

@@ -191,7 +191,7 @@ pub Migrations is db.Schema {
           add constraint held_version_exists foreign key (model, held_version) references gain_set
         """,
     ).block_rollback(),
-    // It's for `drives.KeyBefore`. A key that an older build made has no row, and needs none.
+    // It's for `key_origins.EarlyRead`. A key that an older build made has no row, and needs none.
     db.step(
       "create_last_key",
       """

@@ -1,20 +1,16 @@
-// Engineers register drives, give each a key, put them on the bench, hold them, and revoke them.
+// Engineers register drives, list them, put them on the bench, hold them, and revoke them.
 import error
 import format { Flat }
 import json { Json }
-import sql { Row }
-import server/account { Password }
 import server/api_keys_sql
-import server/auth
 import server/db { Page, Tx }
-import server/http { Created, Request, Response }
-import server/members
+import server/http { Created }
 import server/owned
 import server/verbs { Verbs }
 import ./access { Engineer, StoredDrive }
-import ./database { accounts }
 import ./due { Status }
 import ./gain_sets
+import ./key_origins { EarlyRead, KeyOrigin }
 import ./models
 import ./units { TypedSerial, Unit }
 
@@ -24,11 +20,6 @@ pub fn add_routes(edit router: http.Router<Text>) {
   router.change_after("POST /drives/:id/bench", read_placement, set_bench)
   router.change_after("POST /drives/:id/hold", read_hold, set_hold)
   router.change("POST /drives/:id/revoke", revoke)
-
-  // A key is never stored, so a retry can't be sent the same one. It gets a new one.
-  router.with(members.slow, group => {
-    group.change_after("POST /drives/:id/key", confirm_password, replace_key, key: :ignored)
-  })
 }
 
 data NewDrive is Json { serial: TypedSerial }
@@ -45,13 +36,11 @@ data DriveView {
 
 DriveView is Json { writes_null = true }
 
-data KeyOrigin is Row { made_by: Text, made_at: Moment }
-
-fn view(status: Status, key: KeyOrigin?) -> DriveView {
+fn view(status: Status, origin: KeyOrigin?) -> DriveView {
   DriveView {
     drive: Flat(status.drive),
-    key_made_by: key?.made_by,
-    key_made_at: key?.made_at,
+    key_made_by: origin?.made_by,
+    key_made_at: origin?.made_at,
     due_version: status.due_version,
     fetched_version: status.fetched_version,
     fetched_at: status.fetched_at,
@@ -82,7 +71,7 @@ fn register(engineer: Engineer, edit tx: Tx, model: Str, new: NewDrive) -> Creat
     }
 
     if added is some(drive) {
-      return Created(view(due.status_of(engineer, edit tx, drive), key: none))
+      return Created(view(due.status_of(engineer, edit tx, drive), origin: none))
     }
   }
 }
@@ -106,32 +95,8 @@ fn list_drives(
     tx.page<Status>(listed, "id", paging.page())
   })
 
-  Page { items: page.items.map(status => view(status, working_key(status.drive))), next: page.next }
-}
-
-// A revoked drive has none, even if its key was left behind.
-fn working_key(drive: StoredDrive) -> KeyOrigin? {
-  if drive.revoked_at is not none { return none }
-  active_key(drive.id.value)
-}
-
-fn active_key(id: Int) -> KeyOrigin? {
-  key = try api_keys_sql.list_device_keys("{id}").last_where(key => key.active)
-  KeyOrigin { made_by: key.creator, made_at: key.created_at }
-}
-
-// Keys can't be read in a transaction, so a change reads its drive's beforehand. It can read what
-// `replace_key` last recorded, which tells it of any key that has been made since.
-data KeyBefore { recorded: KeyOrigin?, active: KeyOrigin? }
-
-fn recorded_key(engineer: Engineer, id: Int) -> sql.Statement<KeyOrigin> {
-  "select made_by, made_at from {access.last_keys(engineer)} where drive_id = {id}"
-}
-
-fn key_before(engineer: Engineer, id: Int) -> KeyBefore {
-  // The record is read first, so that a key that's made between the two reads counts as new.
-  recorded = db.one<KeyOrigin>(recorded_key(engineer, id))
-  KeyBefore { recorded, active: active_key(id) }
+  items = page.items.map(status => view(status, key_origins.read(status.drive)))
+  Page { items, next: page.next }
 }
 
 // The drive has to be locked, so that no fetch or key comes between the change and this reply.
@@ -139,17 +104,13 @@ fn view_after_change(
   engineer: Engineer,
   edit tx: Tx,
   drive: StoredDrive,
-  key: KeyBefore,
+  origin: EarlyRead,
 ) -> DriveView {
-  recorded = tx.one<KeyOrigin>(recorded_key(engineer, drive.id.value))
-  view(
-    due.status_of(engineer, edit tx, drive),
-    if recorded == key.recorded { key.active } else { recorded },
-  )
+  view(due.status_of(engineer, edit tx, drive), origin.brought_up_to_date(engineer, edit tx))
 }
 
 // Fails with 404 if there's no such drive, and with 409 if it's revoked.
-fn lock_in_service(engineer: Engineer, edit tx: Tx, id: Int) -> StoredDrive {
+pub fn lock_in_service(engineer: Engineer, edit tx: Tx, id: Int) -> StoredDrive {
   drive = error.found(tx.find_for_update<StoredDrive>(access.drives(engineer), id))
   if drive.revoked_at is not none {
     fail error.conflict("that drive is revoked", code: "revoked")
@@ -159,15 +120,15 @@ fn lock_in_service(engineer: Engineer, edit tx: Tx, id: Int) -> StoredDrive {
 }
 
 data Placement is Json { bench: Bool }
-data BenchChange { id: Int, bench: Bool, key: KeyBefore }
+data BenchChange { id: Int, bench: Bool, origin: EarlyRead }
 
 fn read_placement(
   engineer: Engineer,
-  take _key: http.CallKey,
+  take _retry: http.CallKey,
   id: Int,
   wanted: Placement,
 ) -> BenchChange {
-  BenchChange { id, bench: wanted.bench, key: key_before(engineer, id) }
+  BenchChange { id, bench: wanted.bench, origin: key_origins.read_early(engineer, id) }
 }
 
 fn set_bench(engineer: Engineer, edit tx: Tx, change: BenchChange) -> DriveView {
@@ -175,19 +136,19 @@ fn set_bench(engineer: Engineer, edit tx: Tx, change: BenchChange) -> DriveView 
   tx.must_change(
     "update {access.drives(engineer)} set bench = {change.bench} where id = {change.id}"
   )
-  view_after_change(engineer, edit tx, drive, change.key)
+  view_after_change(engineer, edit tx, drive, change.origin)
 }
 
 // Null lifts the hold, so a `version` that's left out has to be told apart from that.
 data Hold is Json { version: Int?? }
-data HoldChange { id: Int, version: Int?, key: KeyBefore }
+data HoldChange { id: Int, version: Int?, origin: EarlyRead }
 
-fn read_hold(engineer: Engineer, take _key: http.CallKey, id: Int, wanted: Hold) -> HoldChange {
+fn read_hold(engineer: Engineer, take _retry: http.CallKey, id: Int, wanted: Hold) -> HoldChange {
   // Only a null lifts a hold, and never a `version` that's left out.
   claim if succeeds { result.id == id and wanted.version == some(result.version) }
 
   version = error.check_field("version", wanted.version, "is needed")
-  HoldChange { id, version, key: key_before(engineer, id) }
+  HoldChange { id, version, origin: key_origins.read_early(engineer, id) }
 }
 
 // The version may be at any stage. Whether it can be sent is decided at each fetch.
@@ -202,7 +163,7 @@ fn set_hold(engineer: Engineer, edit tx: Tx, change: HoldChange) -> DriveView {
   tx.must_change(
     "update {access.drives(engineer)} set held_version = {change.version} where id = {change.id}"
   )
-  view_after_change(engineer, edit tx, drive, change.key)
+  view_after_change(engineer, edit tx, drive, change.origin)
 }
 
 // A drive's twins are revoked with it. Revoking it again changes nothing, even if its unit is back
@@ -222,36 +183,5 @@ fn revoke(engineer: Engineer, edit tx: Tx, id: Int) -> DriveView {
 
   status = due.status_of(engineer, edit tx, named)
   if status.drive.revoked_at is none { fail error.other("a drive isn't one of its own unit's") }
-  view(status, key: none)
-}
-
-data Confirmation is Json { password: Password }
-
-// A key outlasts the session that made it, so a stolen session alone mustn't be able to make one.
-// Returns the drive's id, for `replace_key`.
-fn confirm_password(
-  engineer: Engineer,
-  take _key: http.CallKey,
-  request: Request,
-  id: Int,
-  given: Confirmation,
-) -> Int {
-  members.confirm_caller(request, engineer, given.password, accounts)
-  id
-}
-
-// The drive's last key stops working.
-fn replace_key(engineer: Engineer, edit tx: Tx, id: Int) -> Response {
-  drive = lock_in_service(engineer, edit tx, id)
-  token = auth.new_prefixed_token("drive_")
-  options = api_keys_sql.Options { sessions: accounts.sessions() }
-  rights = api_keys_sql.device_key_rights("{id}")
-  api_keys_sql.revoke_device_keys(edit tx, "{id}")
-  key = api_keys_sql.add(edit tx, engineer, drive.serial, token, options, rights)
-  tx.execute("""
-    insert into {access.last_keys(engineer)} (drive_id, made_by, made_at)
-    values ({id}, {key.creator}, {key.created_at})
-    on conflict (drive_id) do update set made_by = excluded.made_by, made_at = excluded.made_at
-    """)
-  http.json_with_token(201, "key", token)
+  view(status, origin: none)
 }

@@ -62,7 +62,7 @@ data NewEngineer is Json { name: Text, password: Text }
 data Hashed { name: Text, password: members.PasswordHash }
 
 // Hashing is slow, so it's done before the transaction begins.
-fn hash_first_password(_: Admin, take _key: http.CallKey, new: NewEngineer) -> Hashed {
+fn hash_first_password(_: Admin, take _retry: http.CallKey, new: NewEngineer) -> Hashed {
   Hashed { name: new.name, password: members.hash_password(new.password, accounts) }
 }
 

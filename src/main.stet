@@ -11,6 +11,7 @@ import server/session
 import server/session_sql
 import ./access
 import ./database
+import ./drive_keys
 import ./drives
 import ./engineers
 import ./fetching
@@ -34,6 +35,7 @@ fn add_routes(edit router: http.Router<Text>) {
   gain_sets.add_routes(edit router)
   fetching.add_routes(edit router)
   drives.add_routes(edit router)
+  drive_keys.add_routes(edit router)
   router.health("/healthz", () => true)
 }
 
