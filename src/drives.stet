@@ -1,4 +1,4 @@
-// Engineers register drives, list them, put them on the bench, hold them, and revoke them.
+// Engineers register drives, list them and revoke them.
 import error
 import format { Flat }
 import json { Json }
@@ -9,23 +9,19 @@ import server/owned
 import server/verbs { Verbs }
 import ./access { Engineer, StoredDrive }
 import ./due { Status }
-import ./gain_sets
-import ./key_origins { EarlyRead, KeyOrigin }
+import ./key_origins { KeyOrigin }
 import ./models
 import ./units { TypedSerial, Unit }
 
 pub fn add_routes(edit router: http.Router<Text>) {
   router.change("POST /models/:model/drives", register)
   router.read("GET /models/:model/drives", list_drives)
-  router.change_after("POST /drives/:id/bench", read_placement, set_bench)
-  router.change_after("POST /drives/:id/hold", read_hold, set_hold)
   router.change("POST /drives/:id/revoke", revoke)
 }
 
-data NewDrive is Json { serial: TypedSerial }
-
-// A drive as it's sent. It says who made the key that works for it now, if one does.
-data DriveView {
+// A drive as it's shown to an engineer. It says who made the key that works for it now, if one
+// does.
+pub data DriveView {
   drive: Flat<StoredDrive>,
   key_made_by: Text?,
   key_made_at: Moment?,
@@ -34,9 +30,9 @@ data DriveView {
   fetched_at: Moment?,
 }
 
-DriveView is Json { writes_null = true }
+pub DriveView is Json { writes_null = true }
 
-fn view(status: Status, origin: KeyOrigin?) -> DriveView {
+pub fn view(status: Status, origin: KeyOrigin?) -> DriveView {
   DriveView {
     drive: Flat(status.drive),
     key_made_by: origin?.made_by,
@@ -46,6 +42,20 @@ fn view(status: Status, origin: KeyOrigin?) -> DriveView {
     fetched_at: status.fetched_at,
   }
 }
+
+// Fails with 404 if there's no such drive, and with 409 if it's revoked.
+pub fn lock_in_service(engineer: Engineer, edit tx: Tx, id: Int) -> StoredDrive {
+  drive = error.found(tx.find_for_update<StoredDrive>(access.drives(engineer), id))
+  if drive.revoked_at is not none {
+    fail error.conflict("that drive is revoked", code: "revoked")
+  }
+
+  drive
+}
+
+// ## Registering
+
+data NewDrive is Json { serial: TypedSerial }
 
 fn serial_taken() -> error.Error {
   error.conflict("that drive is already in service", code: "serial_taken")
@@ -76,6 +86,8 @@ fn register(engineer: Engineer, edit tx: Tx, model: Str, new: NewDrive) -> Creat
   }
 }
 
+// ## Listing
+
 // A query's Bool would take other spellings too, such as 1.
 type Flag = Text where it == "true" or it == "false", "must be true or false"
 
@@ -99,72 +111,7 @@ fn list_drives(
   Page { items, next: page.next }
 }
 
-// The drive has to be locked, so that no fetch or key comes between the change and this reply.
-fn view_after_change(
-  engineer: Engineer,
-  edit tx: Tx,
-  drive: StoredDrive,
-  origin: EarlyRead,
-) -> DriveView {
-  view(due.status_of(engineer, edit tx, drive), origin.brought_up_to_date(engineer, edit tx))
-}
-
-// Fails with 404 if there's no such drive, and with 409 if it's revoked.
-pub fn lock_in_service(engineer: Engineer, edit tx: Tx, id: Int) -> StoredDrive {
-  drive = error.found(tx.find_for_update<StoredDrive>(access.drives(engineer), id))
-  if drive.revoked_at is not none {
-    fail error.conflict("that drive is revoked", code: "revoked")
-  }
-
-  drive
-}
-
-data Placement is Json { bench: Bool }
-data BenchChange { id: Int, bench: Bool, origin: EarlyRead }
-
-fn read_placement(
-  engineer: Engineer,
-  take _retry: http.CallKey,
-  id: Int,
-  wanted: Placement,
-) -> BenchChange {
-  BenchChange { id, bench: wanted.bench, origin: key_origins.read_early(engineer, id) }
-}
-
-fn set_bench(engineer: Engineer, edit tx: Tx, change: BenchChange) -> DriveView {
-  drive = lock_in_service(engineer, edit tx, change.id)
-  tx.must_change(
-    "update {access.drives(engineer)} set bench = {change.bench} where id = {change.id}"
-  )
-  view_after_change(engineer, edit tx, drive, change.origin)
-}
-
-// Null lifts the hold, so a `version` that's left out has to be told apart from that.
-data Hold is Json { version: Int?? }
-data HoldChange { id: Int, version: Int?, origin: EarlyRead }
-
-fn read_hold(engineer: Engineer, take _retry: http.CallKey, id: Int, wanted: Hold) -> HoldChange {
-  // Only a null lifts a hold, and never a `version` that's left out.
-  claim if succeeds { result.id == id and wanted.version == some(result.version) }
-
-  version = error.check_field("version", wanted.version, "is needed")
-  HoldChange { id, version, origin: key_origins.read_early(engineer, id) }
-}
-
-// The version may be at any stage. Whether it can be sent is decided at each fetch.
-fn set_hold(engineer: Engineer, edit tx: Tx, change: HoldChange) -> DriveView {
-  drive = lock_in_service(engineer, edit tx, change.id)
-  if change.version is some(version) {
-    named = gain_sets.numbered(engineer, drive.model.value, version)
-    found = tx.one<Int>("select version from {named}")
-    _ = error.check_field("version", found, "must be null or a version of the drive's model")
-  }
-
-  tx.must_change(
-    "update {access.drives(engineer)} set held_version = {change.version} where id = {change.id}"
-  )
-  view_after_change(engineer, edit tx, drive, change.origin)
-}
+// ## Revoking
 
 // A drive's twins are revoked with it. Revoking it again changes nothing, even if its unit is back
 // in service, so it's safe to retry.

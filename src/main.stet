@@ -10,6 +10,7 @@ import server/http
 import server/session
 import server/session_sql
 import ./access
+import ./bench_and_holds
 import ./database
 import ./drive_keys
 import ./drives
@@ -35,6 +36,7 @@ fn add_routes(edit router: http.Router<Text>) {
   gain_sets.add_routes(edit router)
   fetching.add_routes(edit router)
   drives.add_routes(edit router)
+  bench_and_holds.add_routes(edit router)
   drive_keys.add_routes(edit router)
   router.health("/healthz", () => true)
 }
