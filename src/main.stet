@@ -35,8 +35,8 @@ fn add_routes(edit router: http.Router<Text>) {
   releases.add_routes(edit router)
   gain_sets.add_routes(edit router)
   fetching.add_routes(edit router)
+  bench_and_holds.add_routes(edit router)  // The access test has to reach these before revoking.
   drives.add_routes(edit router)
-  bench_and_holds.add_routes(edit router)
   drive_keys.add_routes(edit router)
   router.health("/healthz", () => true)
 }
