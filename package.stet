@@ -17,7 +17,7 @@ limits src/main.stet
   only src/key_origins may use api_keys_sql.list_device_keys
   only src/drive_keys, src/drives may use api_keys_sql.revoke_device_keys
 
-  // Writes take turns by their own locks. A drive's fetch is a write, since it's recorded.
+  // Writes take turns by their own locks. A drive's fetch is a GET that writes, since it's recorded.
   only src/main may use db.all_read_committed
   only src/fetching may use db.beside_the_request
   nobody may use other opt-outs

@@ -73,8 +73,9 @@ LastKeys is tables.Shared { name = "last_key" }
 pub type TriedSets {}
 TriedSets is tables.Shared { name = "tried_set" }
 
-pub fn models(_: Engineer) -> sql.Writable<Models, sql.Everyone> { Models.rows() }
+// ## What an engineer may reach
 
+pub fn models(_: Engineer) -> sql.Writable<Models, sql.Everyone> { Models.rows() }
 pub fn gain_sets(_: Engineer) -> sql.Writable<GainSets, sql.Everyone> { GainSets.rows() }
 pub fn drives(_: Engineer) -> sql.Writable<Drives, sql.Everyone> { Drives.rows() }
 pub fn last_fetches(_: Engineer) -> sql.Rows<LastFetches> { LastFetches.rows().read_only() }

@@ -51,6 +51,7 @@ pub Migrations is db.Schema {
           constraint integrator_fits check (abs(ki_raw::numeric) * max_error * steps <= 2147483647))
         """,
     ),
+    // A later step drops this rule, for one that lets a version's stage change.
     db_rules.on_update("gain_set_never_changes", "gain_set", "false"),
     db_rules.on_delete("gain_set_is_kept", "gain_set", "false"),
     db.step(
@@ -152,8 +153,8 @@ pub Migrations is db.Schema {
         where withdrawn_at is null
         """,
     ),
-    // If these were columns of `drive`, each fetch would make an engineer's change to that drive
-    // run again, and a drive that polled quickly could keep itself from being revoked.
+    // The last set that each drive was sent. As it's a table of its own, a fetch only locks its row
+    // of `drive`, and never writes to it.
     db.step(
       "create_last_fetch",
       """
@@ -191,7 +192,7 @@ pub Migrations is db.Schema {
           add constraint held_version_exists foreign key (model, held_version) references gain_set
         """,
     ).block_rollback(),
-    // It's for `key_origins.EarlyRead`. A key that an older build made has no row, and needs none.
+    // Who made each drive's last key. key_origins.stet says why that's recorded twice.
     db.step(
       "create_last_key",
       """

@@ -17,7 +17,7 @@ pub fn add_routes(edit router: http.Router<Text>) {
 fn fetch_gains(caller: SignedIn<Text>, request: Request) -> VersionForDrive {
   // A set is only sent to a drive that's in service. It's one stored version of that drive's model,
   // which isn't withdrawn, and has been released unless the drive is on the bench.
-  // - That the database returns the highest of those is only tested.
+  // - That it's the highest of those, for a drive that isn't held, is only tested.
   claim if succeeds {
     any access.key_holder(asked) returned found {
       any access.admit_drive(_, admitted) returned drive {

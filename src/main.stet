@@ -1,5 +1,5 @@
-// The drive tuning registry: engineers publish gain sets for each drive model, and drives fetch the
-// newest with their own keys. Any number of copies can share the database.
+// The drive tuning registry: engineers publish gain sets for each drive model, and each drive
+// fetches the one that it's due with its own key. Any number of copies can share the database.
 
 import cores
 import settings
@@ -48,12 +48,13 @@ fn main() {
   port = settings.port("PORT") else 8080
   http_config = http.Config { max_body: 65_536, staff_role: access.admin_role }
 
-  // Check the settings first, since a migration can't be undone.
+  // Check these first, since a migration can't be undone. That a real name in HOSTS needs
+  // STET_BEHIND_PROXY is only found later, by `serve`.
   http_config.validate(host)
 
   // Each statement sees all that was committed before it. So a handler first locks the model, unit
   // or drive that it changes, and what it then reads is up to date, and still true when it commits.
-  // A serializable one wouldn't see a fetch that it had waited for.
+  // A serializable transaction wouldn't see a fetch that it had waited for.
   var opened = db.open_from_settings(db.all_read_committed())
   opened.migrate<database.Migrations>()
   with Db = opened { engineers.add_admin_from_settings() }

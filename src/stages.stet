@@ -22,6 +22,8 @@ pub fn History.stage(self) -> Stage {
   if @is_trial and @released_at is none { :trial } else { :released }
 }
 
+// A fetch checks its row against this. The statement that picks the row has its own spelling, in
+// `due.sendable`, so that one slip can't change both.
 pub table may_be_sent(stage: Stage, is_on_bench: Bool) -> Bool {
   :released | _    => true
   :trial    | true => true
