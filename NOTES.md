@@ -29,14 +29,12 @@ None.
 - An admin chooses an engineer's first password, so the engineer should change it. There's no reset: disable the account, and add another.
 - A model's name has 1 to 100 ASCII letters, digits, dots, dashes and underscores, and starts with a letter or digit. Two names can't differ only by case, and a path has to spell one exactly.
 - Each model's versions count up from 1. A gap that another program left before the database refused them stays, and counting goes on from the greatest version.
-- The version number says which set is newer. For uploads at the same moment, `published_at` can be slightly out of order.
 - An upload whose `trial` is null gets 400, so that a script's missing value doesn't release a set to every drive.
 - Releasing a version that's already released gets 200, even if a higher one is released too, or no bench drive was ever sent it.
 - A withdrawal's reason is stored as it was typed. It can't have U+0000, which Postgres can't store.
 - The bound is on the integer that the drive stores, so firmware that shifts each product down before adding it has more room than the registry allows.
 - A gain may be negative, and is bounded by its magnitude. So a product of exactly -2^31 is rejected.
 - `kp` only has to be representable. Its product with the error isn't bounded.
-- A gain is written with up to 200 digits, and any exponent from -999 to 999.
 - When `ki` isn't representable, the worst case is worked out from the gain as written, so it may be a fraction, and `integrator_overflow` isn't listed.
 - Gains and worst cases are sent as strings, and raw integers as JSON numbers. A client has to read those as 64-bit integers if a word has over 53 bits.
 - A drive's id comes from a sequence, which skips any id that an imported drive has.
