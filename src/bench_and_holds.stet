@@ -50,12 +50,12 @@ fn read_hold(engineer: Engineer, take _retry: http.CallKey, id: Int, wanted: Hol
 // The drive stays locked, so no fetch or key comes between the change and its reply.
 fn change_drive(engineer: Engineer, edit tx: Tx, change: Change) -> DriveView {
   drive = drives.lock_in_service(engineer, edit tx, change.id)
-  named = access.drives(engineer).where("id = {change.id}")
+  rows = access.drives(engineer)
   match change.setting {
-    :bench(bench) => tx.must_change("update {named} set bench = {bench}")
+    :bench(bench) => tx.must_change("update {rows} set bench = {bench} where id = {change.id}")
     :held_version(held) => {
       if held is some(version) { check_version_exists(engineer, edit tx, drive, version) }
-      tx.must_change("update {named} set held_version = {held}")
+      tx.must_change("update {rows} set held_version = {held} where id = {change.id}")
     }
   }
 
